@@ -1,0 +1,102 @@
+// A big cube made of small ones, and the tunnels that are drilled through it.
+
+// A tunnel needs a wall on each side, so the smallest block has a side of 3. The largest is the
+// hardest grade's.
+pub type Side = Int where 3 <= it <= 7
+
+// The place of a small cube. Layers count from the top, rows from the front and columns from the
+// left, all from 0.
+pub data Cell { layer: Int, row: Int, column: Int }
+
+// The three faces that the picture shows. They meet at the cell whose numbers are all 0.
+pub type Face = top | front | left
+
+// A tunnel is drilled straight in from a visible face. `first` and `second` place its opening on
+// that face: they're the two numbers of a Cell that don't change along the tunnel.
+pub data Tunnel { face: Face, first: Int, second: Int }
+
+pub type Block { pub readonly side: Side, pub readonly tunnels: List<Tunnel> }
+  // No tunnel is a groove along the outside.
+  claim every tunnel in @tunnels { tunnel.fits(@side) }
+  // Each tunnel has an opening of its own.
+  claim every i in 0..@tunnels.size {
+    every j in 0..i { not @tunnels[i].crowds(@tunnels[j]) }
+  }
+
+// The six cells that share a face with this one.
+pub fn Cell.neighbors(self) -> [Cell; 6] {
+  [
+    Cell { ..self, layer: @layer - 1 },
+    Cell { ..self, layer: @layer + 1 },
+    Cell { ..self, row: @row - 1 },
+    Cell { ..self, row: @row + 1 },
+    Cell { ..self, column: @column - 1 },
+    Cell { ..self, column: @column + 1 },
+  ]
+}
+
+// The tunnel's cell that is `depth` cubes behind its opening.
+pub fn Tunnel.cell_at(self, depth: Int) -> Cell {
+  match @face {
+    :top => Cell { layer: depth, row: @first, column: @second }
+    :front => Cell { layer: @first, row: depth, column: @second }
+    :left => Cell { layer: @first, row: @second, column: depth }
+  }
+}
+
+pub fn Tunnel.passes_through(self, cell: Cell) -> Bool {
+  match @face {
+    :top => cell.row == @first and cell.column == @second
+    :front => cell.layer == @first and cell.column == @second
+    :left => cell.layer == @first and cell.row == @second
+  }
+}
+
+// Whether the opening is clear of the edges of its face.
+pub fn Tunnel.fits(self, side: Side) -> Bool { 0 < @first < side - 1 and 0 < @second < side - 1 }
+
+// Whether two openings touch, even at a corner, and so could be taken for one.
+pub fn Tunnel.crowds(self, other: Tunnel) -> Bool {
+  @face == other.face and (@first - other.first).abs() <= 1 and (@second - other.second).abs() <= 1
+}
+
+pub fn Block.solid(side: Side) -> Block { Block { side, tunnels: [] } }
+
+// Returns false, and drills nothing, if the opening would touch an edge or another opening.
+pub fn Block.drill(edit self, tunnel: Tunnel) -> Bool {
+  claim @side == old @side
+  claim @tunnels == if result { old @tunnels + [tunnel] } else { old @tunnels }
+
+  if not tunnel.fits(@side) or @tunnels.any(other => tunnel.crowds(other)) { return false }
+  @tunnels.push(tunnel)
+  true
+}
+
+// Whether the cell held a cube before any drilling.
+pub fn Block.encloses(self, cell: Cell) -> Bool {
+  0 <= cell.layer < @side and 0 <= cell.row < @side and 0 <= cell.column < @side
+}
+
+pub fn Block.has_cube(self, cell: Cell) -> Bool {
+  @encloses(cell) and not @tunnels.any(tunnel => tunnel.passes_through(cell))
+}
+
+// Every cell of the block, drilled or not, from the top layer down.
+pub fn Block.cells(self) -> List<Cell> {
+  var cells = List<Cell>()
+  for layer in 0..@side {
+    for row in 0..@side {
+      for column in 0..@side { cells.push(Cell { layer, row, column }) }
+    }
+  }
+
+  cells
+}
+
+// The cubes that remain.
+pub fn Block.cubes(self) -> List<Cell> { @cells().filter(cell => @has_cube(cell)) }
+
+// Every tunnel is open at both ends, so the dip paints each face that isn't against another cube.
+pub fn Block.painted_faces(self, cube: Cell) -> Int {
+  cube.neighbors().count(neighbor => not @has_cube(neighbor))
+}

@@ -1,0 +1,12 @@
+// Blocks that several test files use.
+import ./block { Block, Face, Side, Tunnel }
+
+// Each tunnel is its face and the place of its opening.
+pub fn drilled(side: Side, tunnels: [(Face, Int, Int)]) -> Block {
+  var result = Block.solid(side)
+  for (face, first, second) in tunnels { expect result.drill(Tunnel { face, first, second }) }
+  result
+}
+
+// The first stage of the Menger sponge: three tunnels that meet in the middle of 27 cubes.
+pub fn sponge() -> Block { drilled(3, [(:top, 1, 1), (:front, 1, 1), (:left, 1, 1)]) }
