@@ -10,3 +10,17 @@ pub fn drilled(side: Side, tunnels: [(Face, Int, Int)]) -> Block {
 
 // The first stage of the Menger sponge: three tunnels that meet in the middle of 27 cubes.
 pub fn sponge() -> Block { drilled(3, [(:top, 1, 1), (:front, 1, 1), (:left, 1, 1)]) }
+
+// Generated tests draw these, so that most of their tunnels fit and many of them meet.
+pub type Offset = Int where 1 <= it <= 5
+pub data Attempt { face: Face, first: Offset, second: Offset }
+
+// Drills each of the tunnels that the block has room for.
+pub fn drilled_where_possible(side: Side, attempts: [Attempt]) -> Block {
+  var result = Block.solid(side)
+  for attempt in attempts {
+    _ = result.drill(Tunnel { face: attempt.face, first: attempt.first, second: attempt.second })
+  }
+
+  result
+}

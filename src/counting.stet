@@ -1,0 +1,55 @@
+// The two ways in which the key counts cubes: one at a time, and by subtraction.
+import ./block { Block, Cell }
+
+// A cell that two or three tunnels share. `tunnels` has their positions in the block's list.
+pub data Crossing { cell: Cell, tunnels: List<Int> }
+
+// The count of the remaining cubes that starts from the whole block.
+pub data Subtraction {
+  whole: Int,
+  tunnel_lengths: Int,        // what simple subtraction takes away
+  crossings: List<Crossing>,  // where it takes a cube away more than once
+}
+
+// How many of these cubes have exactly this many painted faces.
+pub fn with_paint(block: Block, cubes: [Cell], faces: Int) -> Int {
+  cubes.count(cube => block.painted_faces(cube) == faces)
+}
+
+// The positions in the block's list of the tunnels that pass through the cell.
+pub fn tunnels_through(block: Block, cell: Cell) -> List<Int> {
+  var found = List<Int>()
+  for index, tunnel in block.tunnels {
+    if tunnel.passes_through(cell) { found.push(index) }
+  }
+
+  found
+}
+
+// Every crossing, from the top layer down.
+pub fn crossings(block: Block) -> List<Crossing> {
+  var found = List<Crossing>()
+  for cell in block.cells() {
+    tunnels = tunnels_through(block, cell)
+    if tunnels.size >= 2 { found.push(Crossing { cell, tunnels }) }
+  }
+
+  found
+}
+
+// Simple subtraction takes this cube away once for each tunnel, but it only leaves once.
+pub fn Crossing.extra_counts(self) -> Int { @tunnels.size - 1 }
+
+pub fn Subtraction.of(block: Block) -> Subtraction {
+  Subtraction {
+    whole: block.side * block.side * block.side,
+    tunnel_lengths: block.tunnels.size * block.side,
+    crossings: crossings(block),
+  }
+}
+
+pub fn Subtraction.simple(self) -> Int { @whole - @tunnel_lengths }
+
+pub fn Subtraction.correction(self) -> Int { @crossings.sum(crossing => crossing.extra_counts()) }
+
+pub fn Subtraction.corrected(self) -> Int { @simple() + @correction() }
