@@ -62,3 +62,7 @@ pub fn Model.dip(self) -> Map<Place, Int> {
 
   Map.of(@cubes.keys(), cube => (cube, beside(cube).count(place => paint.has(place))))
 }
+
+pub fn Model.is_one_piece(self) -> Bool {
+  flood(@cubes.keys()[0], place => @cubes.has(place)).size == @cubes.size
+}
