@@ -39,6 +39,9 @@ pub fn Puzzle.new(grade: Grade, seed: u64) -> Puzzle {
   }
 }
 
+// What a sheet and its key both say, so that they can be matched up and made again.
+pub fn Puzzle.caption(self) -> Text { "grade {@grade.name}, seed {@seed}" }
+
 // Drills from each face at least once. Returns none if two openings turn out to touch.
 fn propose(side: Side, tunnel_count: Int, edit rng: random.Rng) -> Block? {
   var faces = copy Face.all[..]

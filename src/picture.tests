@@ -1,0 +1,38 @@
+import ./block { Side }
+import ./examples { Attempt, drilled_where_possible }
+import ./reading
+
+const anywhere = Area { x: 0, y: 0, width: 400, height: 400 }
+
+// Where the middle of a square on a visible face should be, worked out apart from the code.
+fn middle_of(face: Face, first: Int, second: Int) -> Point {
+  match face {
+    :top => Point { x: -26 * first + 32 * second + 3, y: -16 * first - 12 * second - 14 }
+    :front => Point { x: 32 * second + 16, y: 36 * first - 12 * second + 12 }
+    :left => Point { x: -26 * second - 13, y: 36 * first - 16 * second + 10 }
+  }
+}
+
+test "a square looks dark just if a tunnel opens there" (side: Side, attempts: List<Attempt>) {
+  block = drilled_where_possible(side, attempts)
+  shapes = reading.polygons(draw(block, anywhere).text())
+  for face in Face.all {
+    for first in 0..side {
+      for second in 0..side {
+        color = reading.color_at(shapes, middle_of(face, first, second))
+        is_opening = block.tunnels.any(t => (t.face, t.first, t.second) == (face, first, second))
+        expect if is_opening { reading.is_dark(color) } else { color == lit(face) }
+      }
+    }
+  }
+}
+
+test "no part of the block is cut off" {
+  side = Side(each(3..8))
+  shown = view(side)
+  for shape in reading.polygons(draw(Block.solid(side), anywhere).text()) {
+    expect shape.corners.all(corner => {
+      shown.x < corner.x < shown.x + shown.width and shown.y < corner.y < shown.y + shown.height
+    })
+  }
+}

@@ -1,0 +1,46 @@
+// The page that a student gets.
+import markup
+import ./picture
+import ./puzzle { Puzzle, asked_faces }
+import ./svg { Area, Font, Point, content_width, margin }
+
+const story_font = Font { size: 15 }
+
+// The key uses the same words, in the same order.
+pub fn questions() -> List<Text> {
+  var asked: List<Text> = ["How many small cubes remain?"]
+  for faces in asked_faces {
+    asked.push("How many have exactly {faces.with_noun("painted face", "painted faces")}?")
+  }
+
+  asked
+}
+
+fn story(puzzle: Puzzle) -> Text {
+  side = puzzle.block.side
+  "A {side} × {side} × {side} block is built from small cubes. Then {puzzle.block.tunnels.size} tunnels "
+    + "are drilled through it, one at each dark opening in the picture. Each tunnel is one cube "
+    + "wide and runs straight through to the opposite face. What is left is dipped in paint, which "
+    + "covers the outside, the bottom included, and every wall inside the tunnels. When the paint "
+    + "is dry, the block is taken apart."
+}
+
+fn answer_lines(top: Int) -> Html {
+  var parts = List<Html>()
+  for index, question in questions() {
+    y = top + index * 36
+    parts.push(svg.text(margin, y, story_font, "{index + 1}. {question}"))
+    parts.push(svg.line(Point { x: 400, y: y + 3 }, Point { x: 520, y: y + 3 }, svg.ink))
+  }
+
+  Html.join(parts)
+}
+
+pub fn draw(puzzle: Puzzle) -> Text {
+  var y = 112
+  svg.page("The Drilled and Painted Block", puzzle.caption(), [
+    svg.paragraph(margin, edit y, content_width, story_font, story(puzzle)),
+    picture.draw(puzzle.block, Area { x: margin, y: 210, width: content_width, height: 450 }),
+    answer_lines(700),
+  ])
+}

@@ -1,0 +1,15 @@
+import ./puzzle { Grade }
+import ./reading
+
+test "the sheet states the puzzle and asks its four questions" {
+  puzzle = Puzzle(each(Grade.all), 1)
+  (side, tunnels) = (puzzle.block.side, puzzle.block.tunnels.size)
+  words = reading.prose(draw(puzzle))
+  expect words.contains("A {side} × {side} × {side} block")
+  expect words.contains("{tunnels} tunnels are drilled")
+  expect words.contains("every wall inside the tunnels")
+  expect words.contains(
+    "1. How many small cubes remain? 2. How many have exactly 1 painted face? "
+      + "3. How many have exactly 2 painted faces? 4. How many have exactly 3 painted faces?"
+  )
+}
