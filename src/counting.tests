@@ -38,9 +38,9 @@ test "the counts match a model that drills and dips" (side: Side, attempts: List
 
   subtraction = Subtraction.of(block)
   expect subtraction.corrected() == model.cubes.size
-  expect subtraction.crossings.size == model.drill_hits.count((_, hits) => hits >= 2)
+  expect subtraction.crossings.size == model.drilled_by.count((_, tunnels) => tunnels.size >= 2)
   for crossing in subtraction.crossings {
     cell = crossing.cell
-    expect model.drill_hits.get((cell.layer, cell.row, cell.column)) == crossing.tunnels.size
+    expect model.drilled_by.get((cell.layer, cell.row, cell.column)) == crossing.tunnels
   }
 }

@@ -3,10 +3,11 @@ import server/scenarios { CommandResult, run_command }
 
 fn with_tool(scene: fn()) { scenarios.run(main, autostart: false, scene) }
 
-test "it prints the sheet for a grade and a seed" with scenarios {
+test "it prints the sheet or the key for a grade and a seed" with scenarios {
   with_tool(() => {
     expect run_command("--grade hard --seed 7")
       == CommandResult { stdout: sheet.draw(Puzzle(:hard, 7)) }
+    expect run_command("-s 7 --print key") == CommandResult { stdout: key.draw(Puzzle(:medium, 7)) }
     expect run_command("-s 7") == CommandResult { stdout: sheet.draw(Puzzle(:medium, 7)) }
   })
 }

@@ -8,7 +8,7 @@ pub type Place = (Int, Int, Int)
 pub data Model {
   side: Int,
   cubes: Set<Place>,
-  drill_hits: Map<Place, Int>,  // how often the drill passed through each place
+  drilled_by: Map<Place, List<Int>>,  // which of the block's tunnels passed through each place
 }
 
 fn beside(place: Place) -> List<Place> {
@@ -31,14 +31,14 @@ fn flood(start: Place, is_open: fn(Place) -> Bool) -> Set<Place> {
 }
 
 pub fn Model.of(block: Block) -> Model {
-  var model = Model { side: block.side, cubes: Set(), drill_hits: Map() }
+  var model = Model { side: block.side, cubes: Set(), drilled_by: Map() }
   for a in 0..block.side {
     for b in 0..block.side {
       for c in 0..block.side { model.cubes.add((a, b, c)) }
     }
   }
 
-  for tunnel in block.tunnels {
+  for index, tunnel in block.tunnels {
     for depth in 0..block.side {
       place = match tunnel.face {
         :top => (depth, tunnel.first, tunnel.second)
@@ -47,7 +47,7 @@ pub fn Model.of(block: Block) -> Model {
       }
 
       _ = model.cubes.swap_remove(place)
-      model.drill_hits.increment(place)
+      model.drilled_by.get_or_insert(place, []).push(index)
     }
   }
 

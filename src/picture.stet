@@ -11,6 +11,7 @@ const column_step = Point { x: 32, y: -12 }
 
 const outline = "#4a3418"
 const number_font = Font { size: 13, color: svg.faint_ink }
+const letter_font = Font { size: 17, weight: :bold, color: "white" }
 const name_font = Font { size: 14, weight: :bold, color: svg.faint_ink }
 
 // The color of bare wood on the outside of the block.
@@ -110,4 +111,18 @@ fn view(side: Int) -> Area {
 
 pub fn draw(block: Block, area: Area) -> Html {
   svg.fitted(area, view(block.side), [cubes(block), Html.join(axes(block.side))])
+}
+
+// The name of the tunnel at this position in a block's list.
+pub fn letter(index: Int) -> Text { "ABCDEFGHIJKLMNOPQRSTUVWXYZ"[index..index + 1] }
+
+// The same picture, with each tunnel's letter in its opening.
+pub fn draw_lettered(block: Block, area: Area) -> Html {
+  var parts: List<Html> = [cubes(block), Html.join(axes(block.side))]
+  for index, tunnel in block.tunnels {
+    corners = square(tunnel.cell_at(0), tunnel.face)
+    parts.push(svg.label(midpoint(corners[0], corners[2]), letter_font, letter(index)))
+  }
+
+  svg.fitted(area, view(block.side), parts)
 }

@@ -36,3 +36,13 @@ test "no part of the block is cut off" {
     })
   }
 }
+
+test "each tunnel's letter is in its opening" {
+  block = examples.drilled(5, [(:top, 1, 3), (:front, 3, 2), (:left, 2, 1)])
+  texts = reading.texts(draw_lettered(block, anywhere).text())
+  for index, name in ["A", "B", "C"] {
+    tunnel = block.tunnels[index]
+    baseline = middle_of(tunnel.face, tunnel.first, tunnel.second).moved(0, 6)
+    expect texts.filter(text => text.words == name).map(text => text.at) == [baseline]
+  }
+}

@@ -13,8 +13,8 @@ fn expect_rules(grade: Grade, seed: u64) {
   expect [1, 2, 3].all(faces => paint.any((_, count) => count == faces))
 
   (side, tunnels) = (block.side, block.tunnels.size)
-  crossings = model.drill_hits.count((_, hits) => hits >= 2)
-  triples = model.drill_hits.count((_, hits) => hits == 3)
+  crossings = model.drilled_by.count((_, through) => through.size >= 2)
+  triples = model.drilled_by.count((_, through) => through.size == 3)
   match grade {
     :easy => expect side == 5 and 3 <= tunnels <= 4 and crossings == 0
     :medium => expect 5 <= side <= 6 and 4 <= tunnels <= 5 and 1 <= crossings <= 3 and triples == 0

@@ -1,5 +1,6 @@
 // The page that a student gets.
 import markup
+import ./layers
 import ./picture
 import ./puzzle { Puzzle, asked_faces }
 import ./svg { Area, Font, Point, content_width, margin }
@@ -25,12 +26,15 @@ fn story(puzzle: Puzzle) -> Text {
     + "is dry, the block is taken apart."
 }
 
-fn answer_lines(top: Int) -> Html {
+fn answer_lines() -> Html {
+  (left, right) = (470, svg.page_width - margin)
   var parts = List<Html>()
   for index, question in questions() {
-    y = top + index * 36
-    parts.push(svg.text(margin, y, story_font, "{index + 1}. {question}"))
-    parts.push(svg.line(Point { x: 400, y: y + 3 }, Point { x: 520, y: y + 3 }, svg.ink))
+    y = 222 + index * 72
+    parts.push(svg.text(left, y, story_font, "{index + 1}. {question}"))
+    parts.push(
+      svg.line(Point { x: right - 110, y: y + 30 }, Point { x: right, y: y + 30 }, svg.ink)
+    )
   }
 
   Html.join(parts)
@@ -40,7 +44,10 @@ pub fn draw(puzzle: Puzzle) -> Text {
   var y = 112
   svg.page("The Drilled and Painted Block", puzzle.caption(), [
     svg.paragraph(margin, edit y, content_width, story_font, story(puzzle)),
-    picture.draw(puzzle.block, Area { x: margin, y: 210, width: content_width, height: 450 }),
-    answer_lines(700),
+    picture.draw(puzzle.block, Area { x: margin, y: 192, width: 410, height: 310 }),
+    answer_lines(),
+    svg.text(margin, 536, svg.heading, "Room to work"),
+    svg.text(margin, 558, svg.body, layers.how_to_read),
+    layers.draw(puzzle.block.side, (_, area) => svg.rectangle(area, "white")),
   ])
 }

@@ -18,10 +18,12 @@ pub type Anchor = start | middle | end
 pub type Weight = normal | bold
 pub data Font { size: Int, weight: Weight = :normal, color: Str = ink, anchor: Anchor = :start }
 
-pub const body = Font { size: 14 }
+pub const body = Font { size: 13 }
 pub const heading = Font { size: 17, weight: :bold }
 
 pub fn Point.moved(self, right: Int, down: Int) -> Point { Point { x: @x + right, y: @y + down } }
+
+pub fn Area.center(self) -> Point { Point { x: @x + @width / 2, y: @y + @height / 2 } }
 
 // `y` is the baseline.
 pub fn text(x: Int, y: Int, font: Font, words: Str) -> Html {
@@ -53,6 +55,15 @@ pub fn line(from: Point, to: Point, color: Str, width: Int = 1) -> Html {
 pub fn polygon(corners: [Point], fill: Str, stroke: Str) -> Html {
   points = corners.map(corner => "{corner.x},{corner.y}").join(" ")
   "<polygon points='{points}' fill='{fill}' stroke='{stroke}' stroke-linejoin='round'/>\n"
+}
+
+pub fn rectangle(area: Area, fill: Str, stroke: Str = "#8a909a") -> Html {
+  "<rect x='{area.x}' y='{area.y}' width='{area.width}' height='{area.height}' fill='{fill}' stroke='{stroke}'/>\n"
+}
+
+// A rectangle with words in its middle.
+pub fn tile(area: Area, fill: Str, font: Font, words: Str) -> Html {
+  Html.join([rectangle(area, fill), label(area.center(), font, words)])
 }
 
 // Scales the part of a drawing that's in `view` to fit `area`.

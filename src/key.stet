@@ -1,0 +1,86 @@
+// The page that the coach keeps: the answers, and how to reach them.
+import markup
+import ./block { Block, Cell }
+import ./counting
+import ./layers
+import ./picture
+import ./puzzle { Puzzle, asked_faces }
+import ./sheet
+import ./svg { Area, Font, Point, margin }
+
+// The text to the right of the picture.
+const column_left = 392
+const column_right = svg.page_width - margin
+
+const tunnel_color = "#3a2a17"
+const crossing_color = "#c81e2b"
+
+table paint_color(faces: Int) -> Str {
+  0    => "#f4f1ea"
+  1    => "#c9e4f7"
+  2    => "#b6e2b0"
+  3    => "#fbd873"
+  else => "#dcc3f0"
+}
+
+// In the order of the sheet's questions.
+fn answers(block: Block) -> List<Int> {
+  cubes = block.cubes()
+  var found: List<Int> = [cubes.size]
+  for faces in asked_faces { found.push(counting.with_paint(block, cubes, faces)) }
+  found
+}
+
+fn answer_list(block: Block) -> Html {
+  var parts: List<Html> = [svg.text(column_left, 112, svg.heading, "Answers")]
+  questions = sheet.questions()
+  for index, answer in answers(block) {
+    y = 136 + index * 22
+    parts.push(svg.text(column_left, y, Font { size: 14 }, "{index + 1}. {questions[index]}"))
+    parts.push(svg.text(column_right, y, Font { ..svg.heading, anchor: :end }, "{answer}"))
+  }
+
+  Html.join(parts)
+}
+
+// A cube shows its number of painted faces, and a drilled cell the letters of its tunnels.
+fn layer_square(block: Block, cell: Cell, area: Area) -> Html {
+  if block.has_cube(cell) {
+    faces = block.painted_faces(cell)
+    return svg.tile(area, paint_color(faces), Font { size: area.height * 55 / 100 }, "{faces}")
+  }
+
+  tunnels = counting.tunnels_through(block, cell)
+  color = if tunnels.size > 1 { crossing_color } else { tunnel_color }
+  size = area.height * 2 / (tunnels.size + 2)
+  letters = tunnels.map(tunnel => picture.letter(tunnel)).join("")
+  svg.tile(area, color, Font { size, weight: :bold, color: "white" }, letters)
+}
+
+fn layer_guide(block: Block) -> Html {
+  crossing = if counting.crossings(block).is_empty() {
+    ""
+  } else {
+    ", and a red one is where tunnels cross"
+  }
+
+  note = "{layers.how_to_read} "
+    + "A number is how many faces of that cube are painted, counting the walls of the tunnels beside, "
+    + "above and below it. A dark square is drilled out by the tunnel with that letter{crossing}."
+
+  var y = 522
+  Html.join([
+    svg.text(margin, 500, svg.heading, "Layer by layer"),
+    svg.paragraph(margin, edit y, svg.content_width, svg.body, note),
+  ])
+}
+
+pub fn draw(puzzle: Puzzle) -> Text {
+  block = puzzle.block
+  svg.page("Key to the Drilled and Painted Block", puzzle.caption(), [
+    picture.draw_lettered(block, Area { x: margin, y: 100, width: 330, height: 360 }),
+    answer_list(block),
+    layer_guide(block),
+    layers.draw(block.side, (cell, area) => layer_square(block, cell, area)),
+  ])
+}

@@ -1,0 +1,44 @@
+import ./model { Model, Place }
+import ./puzzle { Grade }
+import ./reading { Words }
+
+// Reads a square as a person would: finds the layer's title, then the numbers of the row and the
+// column, which follow it in pairs, and looks where those line up.
+fn read_square(texts: [Words], place: Place) -> Text {
+  (layer, row, column) = place
+  title =
+    texts.find_where(text => text.words.starts_with("Layer {layer + 1}")) else panic("no title")
+  (row_label, column_label) = (texts[title + 1 + 2 * row], texts[title + 2 + 2 * column])
+  expect (row_label.words, column_label.words) == ("{row + 1}", "{column + 1}")
+
+  found =
+    texts.filter(text => text.at.x == column_label.at.x and (text.at.y - row_label.at.y).abs() <= 4)
+  expect found.size == 1
+  found[0].words
+}
+
+// The letters of the tunnels that the model drilled through a place.
+fn letters_at(model: Model, place: Place) -> Text {
+  tunnels = model.drilled_by.get(place) else panic("nothing was drilled there")
+  tunnels.map(index => "{Char(u8(65 + index))}").join("")
+}
+
+test "the printed answers are the model's" (grade: Grade, seed: u64) {
+  puzzle = Puzzle(grade, seed)
+  paint = Model.of(puzzle.block).dip()
+  counts = [1, 2, 3].map(faces => paint.count((_, count) => count == faces))
+  expect reading.prose(draw(puzzle)).contains(
+    "1. How many small cubes remain? {paint.size} "
+      + "2. How many have exactly 1 painted face? {counts[0]} "
+      + "3. How many have exactly 2 painted faces? {counts[1]} "
+      + "4. How many have exactly 3 painted faces? {counts[2]} "
+  )
+}
+
+test "every square of every layer shows its paint or its tunnels" (grade: Grade, seed: u64) {
+  puzzle = Puzzle(grade, seed)
+  model = Model.of(puzzle.block)
+  texts = reading.texts(draw(puzzle))
+  for place, faces in model.dip() { expect read_square(texts, place) == "{faces}" }
+  for place, _ in model.drilled_by { expect read_square(texts, place) == letters_at(model, place) }
+}
