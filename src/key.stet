@@ -2,6 +2,7 @@
 import markup
 import ./block { Block, Cell }
 import ./counting
+import ./explanation { Explanation }
 import ./layers
 import ./picture
 import ./puzzle { Puzzle, asked_faces }
@@ -13,7 +14,7 @@ const column_left = 392
 const column_right = svg.page_width - margin
 
 const tunnel_color = "#3a2a17"
-const crossing_color = "#c81e2b"
+const crossing_color = "#b81a26"
 
 table paint_color(faces: Int) -> Str {
   0    => "#f4f1ea"
@@ -40,6 +41,25 @@ fn answer_list(block: Block) -> Html {
     parts.push(svg.text(column_right, y, Font { ..svg.heading, anchor: :end }, "{answer}"))
   }
 
+  Html.join(parts)
+}
+
+fn explain(explanation: Explanation) -> Html {
+  width = column_right - column_left
+  var y = 258
+  var parts: List<Html> = [
+    svg.text(column_left, 236, svg.heading, explanation.heading),
+    svg.paragraph(column_left, edit y, width, svg.body, explanation.simple),
+  ]
+
+  y += 4
+  for line in explanation.crossings {
+    parts.push(svg.text(column_left + 10, y, Font { ..svg.body, color: crossing_color }, line))
+    y += 18
+  }
+
+  y += 4
+  parts.push(svg.paragraph(column_left, edit y, width, svg.body, explanation.conclusion))
   Html.join(parts)
 }
 
@@ -80,6 +100,7 @@ pub fn draw(puzzle: Puzzle) -> Text {
   svg.page("Key to the Drilled and Painted Block", puzzle.caption(), [
     picture.draw_lettered(block, Area { x: margin, y: 100, width: 330, height: 360 }),
     answer_list(block),
+    explain(Explanation.of(block)),
     layer_guide(block),
     layers.draw(block.side, (cell, area) => layer_square(block, cell, area)),
   ])

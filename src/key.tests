@@ -6,8 +6,8 @@ import ./reading { Words }
 // column, which follow it in pairs, and looks where those line up.
 fn read_square(texts: [Words], place: Place) -> Text {
   (layer, row, column) = place
-  title =
-    texts.find_where(text => text.words.starts_with("Layer {layer + 1}")) else panic("no title")
+  title = texts.find_where(text => text.words.cut_text(" (").0 == "Layer {layer + 1}")
+    else panic("no title")
   (row_label, column_label) = (texts[title + 1 + 2 * row], texts[title + 2 + 2 * column])
   expect (row_label.words, column_label.words) == ("{row + 1}", "{column + 1}")
 
@@ -41,4 +41,21 @@ test "every square of every layer shows its paint or its tunnels" (grade: Grade,
   texts = reading.texts(draw(puzzle))
   for place, faces in model.dip() { expect read_square(texts, place) == "{faces}" }
   for place, _ in model.drilled_by { expect read_square(texts, place) == letters_at(model, place) }
+}
+
+test "the key lists the model's crossings and no others" (grade: Grade, seed: u64) {
+  puzzle = Puzzle(grade, seed)
+  model = Model.of(puzzle.block)
+  file = draw(puzzle)
+  lines = reading.texts(file).filter(text => text.words.contains("Add back"))
+  expect lines.size == model.drilled_by.count((_, tunnels) => tunnels.size >= 2)
+  for (layer, row, column), tunnels in model.drilled_by {
+    if tunnels.size < 2 { continue }
+    expect lines.any(line => {
+      line.words.starts_with("Layer {layer + 1}, row {row + 1}, column {column + 1}: ")
+        and line.words.ends_with("Add back {tunnels.size - 1}.")
+    })
+  }
+
+  expect reading.prose(file).contains(" {model.cubes.size} cubes remain.")
 }
