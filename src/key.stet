@@ -95,6 +95,48 @@ fn layer_guide(block: Block) -> Html {
   ])
 }
 
+// One row of the totals: how many of these cubes have each number of painted faces, and their sum.
+fn totals_row(block: Block, name: Str, cubes: [Cell], columns: [Int]) -> List<Text> {
+  var row: List<Text> = [name]
+  for faces in columns { row.push("{counting.with_paint(block, cubes, faces)}") }
+  row.push("{cubes.size}")
+  row
+}
+
+// Adds up the layers, in a table with a row for each layer and a last row for the whole block.
+fn totals(block: Block, area: Area) -> Html {
+  cubes = block.cubes()
+  columns =
+    List.filled_by(7, faces => faces).filter(faces => counting.with_paint(block, cubes, faces) > 0)
+  var rows: List<List<Text>> = [[""] + columns.map(faces => "{faces}") + ["all"]]
+  for layer in 0..block.side {
+    rows.push(totals_row(block, "L{layer + 1}", cubes.filter(cube => cube.layer == layer), columns))
+  }
+
+  rows.push(totals_row(block, "all", cubes, columns))
+
+  (width, height) = (area.width / rows[0].size, 19)
+  var parts: List<Html> = [
+    svg.text(area.x, area.y + 15, Font { ..svg.body, weight: :bold }, "Totals by painted faces"),
+  ]
+  for down, row in rows {
+    is_bold = down == 0 or down == rows.size - 1
+    font = Font { size: 11, weight: if is_bold { :bold } else { :normal } }
+    for across, entry in row {
+      color = if is_bold and columns.get(across - 1) is some(faces) {
+        paint_color(faces)
+      } else {
+        "white"
+      }
+
+      box = Area { x: area.x + across * width, y: area.y + 22 + down * height, width, height }
+      parts.push(svg.tile(box, color, font, entry))
+    }
+  }
+
+  Html.join(parts)
+}
+
 pub fn draw(puzzle: Puzzle) -> Text {
   block = puzzle.block
   svg.page("Key to the Drilled and Painted Block", puzzle.caption(), [
@@ -103,5 +145,6 @@ pub fn draw(puzzle: Puzzle) -> Text {
     explain(Explanation.of(block)),
     layer_guide(block),
     layers.draw(block.side, (cell, area) => layer_square(block, cell, area)),
+    totals(block, layers.spare_place(block.side)),
   ])
 }

@@ -59,3 +59,22 @@ test "the key lists the model's crossings and no others" (grade: Grade, seed: u6
 
   expect reading.prose(file).contains(" {model.cubes.size} cubes remain.")
 }
+
+test "the table adds up the model's layers, and leaves no cube out" (grade: Grade, seed: u64) {
+  puzzle = Puzzle(grade, seed)
+  paint = Model.of(puzzle.block).dip()
+  columns = Set.of(paint.values()).keys().sorted()
+  var expected = "Totals by painted faces  {columns.map(faces => "{faces}").join(" ")} all"
+  for layer in 0..puzzle.block.side {
+    expected += " L{layer + 1}"
+    for faces in columns {
+      expected += " {paint.count((cube, n) => cube.0 == layer and n == faces)}"
+    }
+
+    expected += " {paint.count((cube, _) => cube.0 == layer)}"
+  }
+
+  expected += " all"
+  for faces in columns { expected += " {paint.count((_, n) => n == faces)}" }
+  expect reading.prose(draw(puzzle)).ends_with("{expected} {paint.size}")
+}

@@ -29,6 +29,9 @@ fn place(side: Side, index: Int) -> Area {
   }
 }
 
+// The place after the last layer's.
+pub fn spare_place(side: Side) -> Area { place(side, side) }
+
 fn square(side: Side, cell: Cell) -> Area {
   area = place(side, cell.layer)
   size = min(area.width - number_width - gap, max_grid_size) / side
