@@ -5,7 +5,7 @@ import ./picture
 
 pub data Explanation {
   heading: Text,
-  simple: Text,           // the subtraction that a student tries first
+  simple: List<Text>,     // paragraphs on the subtraction that a student tries first
   crossings: List<Text>,  // a line for each cube that it takes away too often
   conclusion: Text,
 }
@@ -31,9 +31,13 @@ fn crossing_line(crossing: Crossing) -> Text {
 pub fn Explanation.of(block: Block) -> Explanation {
   (side, tunnels) = (block.side, block.tunnels.size)
   subtraction = Subtraction.of(block)
-  simple = "The block had {side} × {side} × {side} = {subtraction.whole} cubes, and each of the "
-    + "{tunnels} tunnels is {side} cubes long. Simple subtraction gives "
-    + "{subtraction.whole} − {tunnels} × {side} = {subtraction.simple()}."
+
+  // The equation is a paragraph of its own, so that it's never split between two lines.
+  simple: List<Text> = [
+    "The block had {side} × {side} × {side} = {subtraction.whole} cubes, and each of the "
+      + "{tunnels} tunnels is {side} cubes long.",
+    "Simple subtraction gives {subtraction.whole} − {tunnels} × {side} = {subtraction.simple()}.",
+  ]
 
   if subtraction.crossings.is_empty() {
     return Explanation {
@@ -41,15 +45,18 @@ pub fn Explanation.of(block: Block) -> Explanation {
       simple,
       crossings: [],
       conclusion: "It would count a cube twice if two tunnels shared it, but no tunnels cross in "
-        + "this block. So {subtraction.corrected()} cubes remain.",
+        + "this block. Tunnels that only brush past each other share no cube. "
+        + "So {subtraction.corrected()} cubes remain.",
     }
   }
 
-  culprits = if subtraction.crossings.size == 1 { "this cube" } else { "each of these cubes" }
+  culprits = if subtraction.crossings.size == 1 { "This one was" } else { "These were" }
+  objection = "But crossing tunnels share a cube, which can only be removed once. "
+    + "{culprits} subtracted too often:"
+
   Explanation {
     heading: "Where simple subtraction counts a cube twice",
-    simple: "{simple} But where tunnels cross they share a cube, which can only be removed once. "
-      + "The subtraction took away {culprits} too often:",
+    simple: simple + [objection],
     crossings: subtraction.crossings.map(crossing => crossing_line(crossing)),
     conclusion: "So {subtraction.simple()} + {subtraction.correction()} = {subtraction.corrected()} cubes remain.",
   }

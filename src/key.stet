@@ -47,10 +47,10 @@ fn answer_list(block: Block) -> Html {
 fn explain(explanation: Explanation) -> Html {
   width = column_right - column_left
   var y = 258
-  var parts: List<Html> = [
-    svg.text(column_left, 236, svg.heading, explanation.heading),
-    svg.paragraph(column_left, edit y, width, svg.body, explanation.simple),
-  ]
+  var parts: List<Html> = [svg.text(column_left, 236, svg.heading, explanation.heading)]
+  for words in explanation.simple {
+    parts.push(svg.paragraph(column_left, edit y, width, svg.body, words))
+  }
 
   y += 4
   for line in explanation.crossings {

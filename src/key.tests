@@ -78,3 +78,27 @@ test "the table adds up the model's layers, and leaves no cube out" (grade: Grad
   for faces in columns { expected += " {paint.count((_, n) => n == faces)}" }
   expect reading.prose(draw(puzzle)).ends_with("{expected} {paint.size}")
 }
+
+fn baseline(texts: [Words], words: Str) -> Int {
+  (texts.first_where(text => text.words.contains(words)) else panic("no line has {words}")).at.y
+}
+
+fn expect_to_fit(puzzle: Puzzle) {
+  texts = reading.texts(draw(puzzle))
+  expect baseline(texts, " remain.") + 30 <= baseline(texts, "Layer by layer")
+  expect baseline(texts, "that letter") + 20 <= baseline(texts, "Layer 1 (top)")
+  expect texts.all(text => text.at.x <= column_right and text.at.y <= svg.page_height - margin)
+  expect texts.any(text => {
+    text.words.starts_with("Simple subtraction gives") and text.words.contains(" = ")
+  })
+}
+
+test "the parts of the key keep apart and on the page" (grade: Grade, seed: u64) {
+  expect_to_fit(Puzzle(grade, seed))
+}
+
+test "the fullest key fits" {
+  puzzle = Puzzle(:hard, 4)
+  expect puzzle.block.side == 7 and counting.crossings(puzzle.block).size == 6
+  expect_to_fit(puzzle)
+}
