@@ -1,4 +1,4 @@
-// The command line: makes one puzzle, and prints its sheet or its key.
+// The command line: makes one puzzle, and saves its sheet and its key, or prints one of them.
 import cli
 import io
 import ./key
@@ -10,15 +10,16 @@ const fresh_seeds = 1_000_000
 
 type Page = sheet | key
 
-// Makes a counting puzzle about a drilled and painted block, as an SVG page.
+// Makes a counting puzzle about a drilled and painted block, and saves its sheet and key as SVG.
 data Options {
   grade: Grade = :medium,  // how hard the puzzle is
   seed: u64?,              // which puzzle to make; a new one if it's left out
-  print: Page = :sheet,    // which page to print
-}
+  out: cli.File?,          // the folder to save in; the current one if it's left out
+  print: Page?,            // print this page, and save nothing
+} where out is none or print is none, "--print saves nothing, so it can't be used with --out"
 
 Options is cli.Cli {
-  grade as "-g --grade", seed as "-s --seed", print as "-p --print"
+  grade as "-g --grade", seed as "-s --seed", out as "-o --out FOLDER", print as "-p --print"
 }
 
 fn draw(page: Page, puzzle: Puzzle) -> Text {
@@ -28,9 +29,29 @@ fn draw(page: Page, puzzle: Puzzle) -> Text {
   }
 }
 
+// A file's name has the grade and the seed, so one puzzle never replaces another.
+fn save(puzzle: Puzzle, folder: Path) {
+  io.make_folders(folder)
+
+  // The key goes first, so that a run that's cut short never leaves a sheet without its answers.
+  for page in [Page.key, Page.sheet] {
+    name = "block-{puzzle.grade.name}-{puzzle.seed}-{page.name}.svg"
+    io.save("{folder}/{name}", draw(page, puzzle))
+    Console.print("saved {name}")
+  }
+}
+
+fn run(options: Options) {
+  puzzle = Puzzle(options.grade, options.seed else u64(Random.below(fresh_seeds)))
+  if options.print is some(page) {
+    io.write_stdout(draw(page, puzzle))
+  } else {
+    save(puzzle, options.out?.path() else ".")
+  }
+}
+
 fn main() -> u8 {
   options = cli.read<Options>("drilled-block") catch e { return cli.report(e) }
-  puzzle = Puzzle(options.grade, options.seed else u64(Random.below(fresh_seeds)))
-  io.write_stdout(draw(options.print, puzzle)) catch e { return io.report(1, "drilled-block: {e}") }
+  run(options) catch e { return io.report(1, "drilled-block: {e}") }
   0
 }

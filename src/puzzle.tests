@@ -55,3 +55,15 @@ test "a block with no cube that has one painted face is turned down" {
   expect not suits(block, :easy)
   expect_rules(:easy, 33)
 }
+
+// Sheets that were printed earlier depend on this.
+test "a seed keeps its block from one release to the next" {
+  expect Puzzle(:medium, 1).block.tunnels
+    == drilled(5, [
+      (:top, 1, 1),
+      (:top, 2, 3),
+      (:front, 2, 2),
+      (:left, 3, 1),
+      (:left, 1, 2),
+    ]).tunnels
+}

@@ -2,6 +2,19 @@
 # Runs the built program, $PROGRAM, in an empty folder.
 set -eu
 
-"$PROGRAM" --grade hard --seed 7 > sheet.svg
-grep -qF 'grade hard, seed 7' sheet.svg
 "$PROGRAM" --help | grep -q usage
+
+# Pages that are made one at a time are the same as those that are saved together.
+largest=18446744073709551615
+for grade in easy medium hard; do
+  "$PROGRAM" --grade $grade --seed $largest --out club/pages > /dev/null
+  for page in sheet key; do
+    "$PROGRAM" --grade $grade --seed $largest --print $page > page.svg
+    cmp page.svg club/pages/block-$grade-$largest-$page.svg
+    grep -qF "grade $grade, seed $largest" page.svg
+  done
+done
+
+# With no options, it saves two pages here.
+"$PROGRAM" > /dev/null
+test "$(ls block-medium-*.svg | wc -l)" -eq 2
