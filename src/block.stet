@@ -81,20 +81,66 @@ pub fn Block.has_cube(self, cell: Cell) -> Bool {
   @encloses(cell) and not @tunnels.any(tunnel => tunnel.passes_through(cell))
 }
 
+// A tunnel is clear from its visible face to the opposite one.
+pub proof fn tunnels_go_through(block: Block, tunnel: Tunnel, depth: Int) {
+  require block.tunnels.has(tunnel), 0 <= depth < block.side
+  claim block.encloses(tunnel.cell_at(depth)) and not block.has_cube(tunnel.cell_at(depth))
+}
+
+// There are no hidden hollows: a cube is only missing if it's straight behind an opening.
+pub proof fn only_tunnels_are_missing(block: Block, cell: Cell) {
+  require block.encloses(cell), not block.has_cube(cell)
+  claim any tunnel in block.tunnels {
+    cell == tunnel.cell_at(cell.layer)
+      or cell == tunnel.cell_at(cell.row)
+      or cell == tunnel.cell_at(cell.column)
+  }
+}
+
+// No opening runs into an edge or into another opening: the eight cubes around it all remain.
+pub proof fn openings_stand_alone(block: Block, tunnel: Tunnel, beside: Tunnel) {
+  require block.tunnels.has(tunnel), beside.face == tunnel.face, beside != tunnel
+  require -1 <= beside.first - tunnel.first <= 1, -1 <= beside.second - tunnel.second <= 1
+  claim block.has_cube(beside.cell_at(0))
+}
+
 // Every cell of the block, drilled or not, from the top layer down.
 pub fn Block.cells(self) -> List<Cell> {
+  claim every cell: Cell { result.count(each => each == cell) == Int(@encloses(cell)) }
+
   var cells = List<Cell>()
   for layer in 0..@side {
+    invariant @lists_up_to(cells, layer, 0, 0)
+
     for row in 0..@side {
-      for column in 0..@side { cells.push(Cell { layer, row, column }) }
+      invariant @lists_up_to(cells, layer, row, 0)
+
+      for column in 0..@side {
+        invariant @lists_up_to(cells, layer, row, column)
+
+        cells.push(Cell { layer, row, column })
+      }
     }
   }
 
   cells
 }
 
+// Whether `cells` has each cell that comes before this place once, and no others.
+spec fn Block.lists_up_to(self, cells: [Cell], layer: Int, row: Int, column: Int) -> Bool {
+  every cell: Cell {
+    cells.count(each => each == cell)
+      == Int(@encloses(cell) and (cell.layer, cell.row, cell.column) < (layer, row, column))
+  }
+}
+
 // The cubes that remain.
-pub fn Block.cubes(self) -> List<Cell> { @cells().filter(cell => @has_cube(cell)) }
+pub fn Block.cubes(self) -> List<Cell> {
+  claim every cell: Cell { result.count(each => each == cell) == Int(@has_cube(cell)) }
+  claim every cell: Cell { result.has(cell) == @has_cube(cell) }
+
+  @cells().filter(cell => @has_cube(cell))
+}
 
 // Every tunnel is open at both ends, so the dip paints each face that isn't against another cube.
 pub fn Block.painted_faces(self, cube: Cell) -> Int {

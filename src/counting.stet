@@ -16,8 +16,14 @@ pub fn with_paint(block: Block, cubes: [Cell], faces: Int) -> Int {
   cubes.count(cube => block.painted_faces(cube) == faces)
 }
 
+pub spec fn times_drilled(block: Block, cell: Cell) -> Int {
+  block.tunnels.count(tunnel => tunnel.passes_through(cell))
+}
+
 // The positions in the block's list of the tunnels that pass through the cell.
 pub fn tunnels_through(block: Block, cell: Cell) -> List<Int> {
+  claim result.size == times_drilled(block, cell)
+
   var found = List<Int>()
   for index, tunnel in block.tunnels {
     if tunnel.passes_through(cell) { found.push(index) }
@@ -28,8 +34,27 @@ pub fn tunnels_through(block: Block, cell: Cell) -> List<Int> {
 
 // Every crossing, from the top layer down.
 pub fn crossings(block: Block) -> List<Crossing> {
+  claim every crossing in result {
+    block.encloses(crossing.cell) and times_drilled(block, crossing.cell) >= 2
+  }
+
+  claim every cell: Cell {
+    result.count(crossing => crossing.cell == cell)
+      == Int(block.encloses(cell) and times_drilled(block, cell) >= 2)
+  }
+
+  cells = block.cells()
   var found = List<Crossing>()
-  for cell in block.cells() {
+  for at, cell in cells {
+    invariant every other: Cell {
+      found.count(crossing => crossing.cell == other)
+        == if times_drilled(block, other) >= 2 {
+          cells[..at].count(each => each == other)
+        } else {
+          0
+        }
+    }
+
     tunnels = tunnels_through(block, cell)
     if tunnels.size >= 2 { found.push(Crossing { cell, tunnels }) }
   }

@@ -1,6 +1,6 @@
 // Chooses the tunnels of a puzzle.
 import random
-import ./block { Block, Face, Side, Tunnel }
+import ./block { Block, Cell, Face, Side, Tunnel }
 import ./counting
 import ./pieces
 
@@ -20,6 +20,15 @@ pub table Grade | sides: Span | tunnels: Span | crossings: Span | triples: Span 
 }
 
 pub type Puzzle { pub readonly grade: Grade, pub readonly seed: u64, pub readonly block: Block }
+  claim pieces.holds_together(@block)
+  claim if @grade != :easy { has_intersection(@block) }
+
+// Two different tunnels share a cell of the block.
+spec fn has_intersection(block: Block) -> Bool {
+  any cell: Cell {
+    block.encloses(cell) and counting.times_drilled(block, cell) >= 2
+  }
+}
 
 fn span(low: Int, high: Int) -> Span { Span { low, high } }
 
@@ -61,6 +70,9 @@ fn propose(side: Side, tunnel_count: Int, edit rng: random.Rng) -> Block? {
 }
 
 fn suits(block: Block, grade: Grade) -> Bool {
+  claim if result { pieces.holds_together(block) }
+  claim if result and grade != :easy { has_intersection(block) }
+
   crossings = counting.crossings(block)
   grade.crossings.has(crossings.size)
     and grade.triples.has(crossings.count(crossing => crossing.tunnels.size == 3))
