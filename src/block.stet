@@ -107,6 +107,8 @@ pub proof fn openings_stand_alone(block: Block, tunnel: Tunnel, beside: Tunnel) 
 // Every cell of the block, drilled or not, from the top layer down.
 pub fn Block.cells(self) -> List<Cell> {
   claim every cell: Cell { result.count(each => each == cell) == Int(@encloses(cell)) }
+  claim result.size == @side * @side * @side
+  claim every tunnel in @tunnels { result.count(cell => tunnel.passes_through(cell)) == @side }
 
   var cells = List<Cell>()
   for layer in 0..@side {
@@ -126,12 +128,29 @@ pub fn Block.cells(self) -> List<Cell> {
   cells
 }
 
-// Whether `cells` has each cell that comes before this place once, and no others.
+// Whether `cells` has each cell that comes before this place once, and no others, and so the right
+// number of cells in all and in each tunnel.
 spec fn Block.lists_up_to(self, cells: [Cell], layer: Int, row: Int, column: Int) -> Bool {
   every cell: Cell {
     cells.count(each => each == cell)
       == Int(@encloses(cell) and (cell.layer, cell.row, cell.column) < (layer, row, column))
   }
+    and cells.size == (layer * @side + row) * @side + column
+    and every tunnel in @tunnels {
+      cells.count(cell => tunnel.passes_through(cell))
+        == tunnel.length_up_to(@side, layer, row, column)
+    }
+}
+
+// How many of the tunnel's cells come before this place.
+spec fn Tunnel.length_up_to(self, side: Int, layer: Int, row: Int, column: Int) -> Int {
+  if @face == :top { return layer + Int((row, column) > (@first, @second)) }
+  if layer != @first {
+    return if layer > @first { side } else { 0 }
+  }
+
+  if @face == :front { return row + Int(column > @second) }
+  if row == @second { column } else if row > @second { side } else { 0 }
 }
 
 // The cubes that remain.

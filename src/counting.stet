@@ -1,5 +1,5 @@
 // The two ways in which the key counts cubes: one at a time, and by subtraction.
-import ./block { Block, Cell }
+import ./block { Block, Cell, Tunnel }
 
 // A cell that two or three tunnels share. `tunnels` has their positions in the block's list.
 pub data Crossing { cell: Cell, tunnels: List<Int> }
@@ -19,6 +19,8 @@ pub fn with_paint(block: Block, cubes: [Cell], faces: Int) -> Int {
 pub spec fn times_drilled(block: Block, cell: Cell) -> Int {
   block.tunnels.count(tunnel => tunnel.passes_through(cell))
 }
+
+spec fn overcount(block: Block, cell: Cell) -> Int { max(times_drilled(block, cell) - 1, 0) }
 
 // The positions in the block's list of the tunnels that pass through the cell.
 pub fn tunnels_through(block: Block, cell: Cell) -> List<Int> {
@@ -43,9 +45,14 @@ pub fn crossings(block: Block) -> List<Crossing> {
       == Int(block.encloses(cell) and times_drilled(block, cell) >= 2)
   }
 
+  claim result.sum(crossing => crossing.tunnels.size - 1)
+    == block.cells().sum(cell => overcount(block, cell))
+
   cells = block.cells()
   var found = List<Crossing>()
   for at, cell in cells {
+    invariant found.sum(crossing => crossing.tunnels.size - 1)
+      == cells[..at].sum(each => overcount(block, each))
     invariant every other: Cell {
       found.count(crossing => crossing.cell == other)
         == if times_drilled(block, other) >= 2 {
@@ -78,3 +85,38 @@ pub fn Subtraction.simple(self) -> Int { @whole - @tunnel_lengths }
 pub fn Subtraction.correction(self) -> Int { @crossings.sum(crossing => crossing.extra_counts()) }
 
 pub fn Subtraction.corrected(self) -> Int { @simple() + @correction() }
+
+// The key's two ways of counting always agree.
+pub proof fn subtraction_is_right(block: Block) {
+  claim Subtraction.of(block).corrected() == block.cubes().size
+
+  cells = block.cells()
+  drilling_adds_up(block, cells, block.tunnels)
+  each_cell_counts_once(block, cells)
+}
+
+// Adding up cell by cell, or tunnel by tunnel, gives the same amount of drilling.
+proof fn drilling_adds_up(block: Block, cells: [Cell], tunnels: [Tunnel]) {
+  require every tunnel in tunnels {
+    cells.count(cell => tunnel.passes_through(cell)) == block.side
+  }
+
+  claim cells.sum(cell => tunnels.count(tunnel => tunnel.passes_through(cell)))
+    == tunnels.size * block.side
+
+  sum_by_rows_or_columns(
+    cells,
+    tunnels,
+    (cell, tunnel) => Int(tunnel.passes_through(cell)),
+    cell => tunnels.count(tunnel => tunnel.passes_through(cell)),
+    _ => block.side,
+  )
+}
+
+proof fn each_cell_counts_once(block: Block, cells: [Cell]) {
+  require every cell in cells { block.encloses(cell) }
+  claim cells.count(cell => block.has_cube(cell))
+    == cells.size
+      - cells.sum(cell => times_drilled(block, cell))
+      + cells.sum(cell => overcount(block, cell))
+}
