@@ -23,8 +23,16 @@ pub type Block { pub readonly side: Side, pub readonly tunnels: List<Tunnel> }
     every j in 0..i { not @tunnels[i].crowds(@tunnels[j]) }
   }
 
+pub spec fn share_a_face(a: Cell, b: Cell) -> Bool {
+  (a.layer - b.layer).abs() + (a.row - b.row).abs() + (a.column - b.column).abs() == 1
+}
+
 // The six cells that share a face with this one.
 pub fn Cell.neighbors(self) -> [Cell; 6] {
+  claim every other: Cell {
+    result.count(each => each == other) == Int(share_a_face(self, other))
+  }
+
   [
     Cell { ..self, layer: @layer - 1 },
     Cell { ..self, layer: @layer + 1 },
@@ -163,5 +171,30 @@ pub fn Block.cubes(self) -> List<Cell> {
 
 // Every tunnel is open at both ends, so the dip paints each face that isn't against another cube.
 pub fn Block.painted_faces(self, cube: Cell) -> Int {
+  claim result == @open_faces(cube)
+
+  proof touching_cubes_are_neighbors(@cubes(), cube, cube.neighbors())
   cube.neighbors().count(neighbor => not @has_cube(neighbor))
+}
+
+// A cube has six faces, and each remaining cube that touches it covers one.
+pub spec fn Block.open_faces(self, cube: Cell) -> Int {
+  6 - @cubes().count(other => share_a_face(cube, other))
+}
+
+proof fn touching_cubes_are_neighbors(cubes: [Cell], cube: Cell, neighbors: [Cell; 6]) {
+  require every other: Cell {
+    neighbors.count(each => each == other) == Int(share_a_face(cube, other))
+  }
+
+  claim cubes.count(other => share_a_face(cube, other))
+    == neighbors.sum(neighbor => cubes.count(each => each == neighbor))
+
+  sum_by_rows_or_columns(
+    cubes,
+    neighbors,
+    (other, neighbor) => Int(other == neighbor),
+    other => Int(share_a_face(cube, other)),
+    neighbor => cubes.count(each => each == neighbor),
+  )
 }

@@ -13,6 +13,8 @@ pub data Subtraction {
 
 // How many of these cubes have exactly this many painted faces.
 pub fn with_paint(block: Block, cubes: [Cell], faces: Int) -> Int {
+  claim result == cubes.count(cube => block.open_faces(cube) == faces)
+
   cubes.count(cube => block.painted_faces(cube) == faces)
 }
 

@@ -26,6 +26,11 @@ table paint_color(faces: Int) -> Str {
 
 // In the order of the sheet's questions.
 fn answers(block: Block) -> List<Int> {
+  claim result.size == 4 and result[0] == block.cubes().size
+  claim every faces in 1..=3 {
+    result[faces] == block.cubes().count(cube => block.open_faces(cube) == faces)
+  }
+
   cubes = block.cubes()
   var found: List<Int> = [cubes.size]
   for faces in asked_faces { found.push(counting.with_paint(block, cubes, faces)) }

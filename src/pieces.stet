@@ -1,6 +1,6 @@
 // Whether a drilled block holds together.
 import graph
-import ./block { Block, Cell }
+import ./block { Block, Cell, share_a_face }
 
 // Tunnels stay clear of the edges, so this cube always remains.
 const corner = Cell { layer: 0, row: 0, column: 0 }
@@ -33,10 +33,6 @@ spec fn is_detached(block: Block, heap: Set<Cell>) -> Bool {
       }
     }
   }
-}
-
-spec fn share_a_face(a: Cell, b: Cell) -> Bool {
-  (a.layer - b.layer).abs() + (a.row - b.row).abs() + (a.column - b.column).abs() == 1
 }
 
 pub fn is_one_piece(block: Block) -> Bool {
