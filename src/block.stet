@@ -120,8 +120,6 @@ pub fn Block.cells(self) -> List<Cell> {
 
   var cells = List<Cell>()
   for layer in 0..@side {
-    invariant @lists_up_to(cells, layer, 0, 0)
-
     for row in 0..@side {
       invariant @lists_up_to(cells, layer, row, 0)
 

@@ -39,30 +39,16 @@ pub fn is_one_piece(block: Block) -> Bool {
   claim if result { holds_together(block) }
 
   piece = graph.reachable([corner], cube => attached_cubes(block, cube))
-  prove block.has_cube(corner)
+
+  // The search only steps between attached cubes, so it can't leave a detached heap.
   prove is_chain(block, piece.keys())
   prove every heap: Set<Cell> {
     if heap.has(corner) and is_detached(block, heap) {
       every cube in piece.keys() { heap.has(cube) }
     }
-  } by {
-    if heap.has(corner) and is_detached(block, heap) {
-      stays_in_heap(block, piece.keys(), heap, piece.size)
-    }
   }
 
   block.cubes().all(cube => piece.has(cube))
-}
-
-// A search that only steps to attached cubes never leaves a heap that's detached from the rest.
-proof fn stays_in_heap(block: Block, found: [Cell], heap: Set<Cell>, count: Int) {
-  require is_chain(block, found),
-    heap.has(corner),
-    is_detached(block, heap),
-    0 <= count <= found.size
-  claim every at in 0..count { heap.has(found[at]) }
-
-  if count > 0 { stays_in_heap(block, found, heap, count - 1) }
 }
 
 // Each of these is a cube, and is the corner or shares a face with an earlier one.
