@@ -13,3 +13,15 @@
 5. Above the easiest grade, at least two tunnels intersect.
 6. The key draws every layer, names every cube that simple subtraction counts more than once, and its corrected subtraction gives the number of cubes that remain.
 7. A key belongs to its sheet: the same grade and seed always give the same block.
+
+## Other rules
+- The big block is always a cube, and a tunnel is always one small cube wide.
+- Every puzzle has at least one tunnel in each of the three directions.
+- Cubes hold together by whole faces. An edge or a corner isn't enough.
+- Tunnels may brush past each other at any grade. They then open into each other, but share no cube.
+- No question has 0 for its answer.
+- Layers are numbered from the top, rows from the front and columns from the left, all from 1.
+- The key letters the tunnels from A: those from the top, then the front, then the left.
+- A seed is any whole number from 0 to 2^64 − 1. One that the program picks is below a million.
+- Saving replaces files of the same name, which hold the same puzzle. The key is saved before the sheet.
+- `--print` can't be combined with `--out`.
