@@ -38,7 +38,7 @@ fn Span.pick(self, edit rng: random.Rng) -> Int { @low + rng.below(@high - @low 
 
 // Draws blocks until one suits the grade. A change to what's drawn, or to its order, gives every
 // seed a new block, so that a key would no longer match a sheet that was printed earlier.
-pub fn Puzzle.new(grade: Grade, seed: u64) -> Puzzle {
+pub fn Puzzle.new(grade: Grade, seed: u64) -> Puzzle uses nothing {
   var rng = random.stream(seed, Int(grade))
   side = Side(grade.sides.pick(edit rng))
   tunnel_count = grade.tunnels.pick(edit rng)
