@@ -1,6 +1,7 @@
 import ./model { Model, Place }
 import ./puzzle { Grade }
 import ./reading { Words }
+import ./student
 
 // Reads a square as a person would: finds the layer's title, then the numbers of the row and the
 // column, which follow it in pairs, and looks where those line up.
@@ -33,6 +34,15 @@ test "the printed answers are the model's" (grade: Grade, seed: u64) {
       + "3. How many have exactly 2 painted faces? {counts[1]} "
       + "4. How many have exactly 3 painted faces? {counts[2]} "
   )
+}
+
+test "the key's picture shows the block, and letters each opening" (grade: Grade, seed: u64) {
+  puzzle = Puzzle(grade, seed)
+  seen = student.look_at(draw(puzzle))
+  expect seen.side == puzzle.block.side and seen.openings.size == puzzle.block.tunnels.size
+  for index, tunnel in puzzle.block.tunnels {
+    expect seen.openings.get(tunnel) == "{Char(u8(65 + index))}"
+  }
 }
 
 test "every square of every layer shows its paint or its tunnels" (grade: Grade, seed: u64) {

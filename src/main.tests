@@ -1,5 +1,8 @@
 // These tests run the real main on a simulated machine.
 import server/scenarios { CommandResult, check_concurrent, read_file, run_command }
+import ./model { Model }
+import ./reading
+import ./student
 
 fn with_tool(scene: fn()) {
   scenarios.run(main, autostart: false, files: [("taken", "")], scene)
@@ -30,6 +33,22 @@ test "with no options, it picks one seed for both pages, and saves them here" wi
     seed = digits.to_u64() else panic("{digits} isn't a seed")
     expect read_file("block-medium-{seed}-sheet.svg") == sheet.draw(Puzzle(:medium, seed))
     expect read_file("block-medium-{seed}-key.svg") == key.draw(Puzzle(:medium, seed))
+  })
+}
+
+test "a student who has only the saved sheet reaches the saved key's answers" with scenarios {
+  (grade, seed) = (each("easy", "medium", "hard"), each(0, 999_999))
+  with_tool(() => {
+    expect run_command("-g {grade} -s {seed}").exit_code == 0
+    sheet_file = read_file("block-{grade}-{seed}-sheet.svg") else panic("no sheet")
+    key_file = read_file("block-{grade}-{seed}-key.svg") else panic("no key")
+
+    paint = Model.of(student.look_at(sheet_file).block()).dip()
+    words = reading.prose(key_file)
+    expect words.contains("remain? {paint.size} ")
+    for faces, asked in Map.of_pairs([(1, "face"), (2, "faces"), (3, "faces")]) {
+      expect words.contains("{faces} painted {asked}? {paint.count((_, n) => n == faces)} ")
+    }
   })
 }
 

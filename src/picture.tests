@@ -1,17 +1,9 @@
 import ./block { Side }
 import ./examples { Attempt, drilled_where_possible }
 import ./reading
+import ./student { middle_of }
 
 const anywhere = Area { x: 0, y: 0, width: 400, height: 400 }
-
-// Where the middle of a square on a visible face should be, worked out apart from the code.
-fn middle_of(face: Face, first: Int, second: Int) -> Point {
-  match face {
-    :top => Point { x: -26 * first + 32 * second + 3, y: -16 * first - 12 * second - 14 }
-    :front => Point { x: 32 * second + 16, y: 36 * first - 12 * second + 12 }
-    :left => Point { x: -26 * second - 13, y: 36 * first - 16 * second + 10 }
-  }
-}
 
 test "a square looks dark just if a tunnel opens there" (side: Side, attempts: List<Attempt>) {
   block = drilled_where_possible(side, attempts)

@@ -31,6 +31,14 @@ pub fn texts(file: Str) -> List<Words> {
   })
 }
 
+// Splits a page into its one picture, which has coordinates of its own, and everything else.
+pub fn split_off_picture(file: Str) -> (Text, Text) {
+  expect file.count("<svg ") == 2
+  (before, some(rest)) = file.cut_text("\n<svg ") else panic("the page has no picture")
+  (picture, some(after)) = rest.cut_text("</svg>\n") else panic("the picture has no end")
+  ("<svg {picture}</svg>\n", "{before}\n{after}")
+}
+
 // All of the file's words, as one line.
 pub fn prose(file: Str) -> Text { texts(file).map(text => text.words).join(" ") }
 

@@ -1,5 +1,6 @@
 import ./puzzle { Grade }
 import ./reading
+import ./student
 
 test "the sheet states the puzzle and asks its four questions" {
   puzzle = Puzzle(each(Grade.all), 1)
@@ -12,4 +13,11 @@ test "the sheet states the puzzle and asks its four questions" {
     "1. How many small cubes remain? 2. How many have exactly 1 painted face? "
       + "3. How many have exactly 2 painted faces? 4. How many have exactly 3 painted faces?"
   )
+}
+
+test "the sheet's picture shows every tunnel, and no others" (grade: Grade, seed: u64) {
+  puzzle = Puzzle(grade, seed)
+  seen = student.look_at(draw(puzzle))
+  expect seen.side == puzzle.block.side and seen.openings.size == puzzle.block.tunnels.size
+  for tunnel in puzzle.block.tunnels { expect seen.openings.get(tunnel) == "" }
 }
