@@ -3,17 +3,9 @@ import ./puzzle { Grade }
 import ./reading { Words }
 import ./student
 
-// Reads a square as a person would: finds the layer's title, then the numbers of the row and the
-// column, which follow it in pairs, and looks where those line up.
 fn read_square(texts: [Words], place: Place) -> Text {
-  (layer, row, column) = place
-  title = texts.find_where(text => text.words.cut_text(" (").0 == "Layer {layer + 1}")
-    else panic("no title")
-  (row_label, column_label) = (texts[title + 1 + 2 * row], texts[title + 2 + 2 * column])
-  expect (row_label.words, column_label.words) == ("{row + 1}", "{column + 1}")
-
-  found =
-    texts.filter(text => text.at.x == column_label.at.x and (text.at.y - row_label.at.y).abs() <= 4)
+  square = student.find_square(texts, place)
+  found = texts.filter(text => text.at.x == square.x and (text.at.y - square.y).abs() <= 4)
   expect found.size == 1
   found[0].words
 }
@@ -51,6 +43,33 @@ test "every square of every layer shows its paint or its tunnels" (grade: Grade,
   texts = reading.texts(draw(puzzle))
   for place, faces in model.dip() { expect read_square(texts, place) == "{faces}" }
   for place, _ in model.drilled_by { expect read_square(texts, place) == letters_at(model, place) }
+}
+
+test "a square is red just if tunnels cross there, and dark if it's drilled" (
+  grade: Grade,
+  seed: u64,
+) {
+  puzzle = Puzzle(grade, seed)
+  model = Model.of(puzzle.block)
+  file = draw(puzzle)
+  (texts, boxes) = (reading.texts(file), reading.rectangles(file))
+  for place, tunnels in model.drilled_by {
+    color = reading.rectangle_at(boxes, student.find_square(texts, place)).fill
+    expect reading.is_dark(color) and reading.is_red(color) == (tunnels.size >= 2)
+  }
+
+  // The totals below the layers have a column of the same color for each number.
+  totals =
+    texts[texts.find_where(text => text.words.starts_with("Totals")) else panic("no totals")..]
+  for place, faces in model.dip() {
+    color = reading.rectangle_at(boxes, student.find_square(texts, place)).fill
+    expect not reading.is_dark(color) and not reading.is_red(color)
+    heading = totals.first_where(text => text.words == "{faces}") else panic("no column")
+    expect color == reading.rectangle_at(boxes, heading.at).fill
+  }
+
+  has_crossing = model.drilled_by.any((_, tunnels) => tunnels.size >= 2)
+  expect reading.prose(file).contains("a red one is where tunnels cross") == has_crossing
 }
 
 test "the key lists the model's crossings and no others" (grade: Grade, seed: u64) {

@@ -1,8 +1,10 @@
 // Reads an SVG file back, so that tests can check what a person would see. The program writes one
 // element on each line.
-import ./svg { Point }
+import arrays
+import ./svg { Area, Point }
 
 pub data Polygon { corners: List<Point>, fill: Text }
+pub data Rectangle { area: Area, fill: Text }
 pub data Words { at: Point, words: Text }
 
 fn attribute(line: Str, name: Str) -> Text {
@@ -20,6 +22,19 @@ pub fn polygons(file: Str) -> List<Polygon> {
     })
 
     Polygon { corners, fill: attribute(line, "fill") }
+  })
+}
+
+fn area_of(line: Str) -> Area {
+  [x, y, width, height] =
+    arrays.map(["x", "y", "width", "height"], name => number(attribute(line, name)))
+  Area { x, y, width, height }
+}
+
+// Leaves out the white background, which has no place of its own.
+pub fn rectangles(file: Str) -> List<Rectangle> {
+  file.lines().filter(line => line.starts_with("<rect x=")).map(line => {
+    Rectangle { area: area_of(line), fill: attribute(line, "fill") }
   })
 }
 
@@ -58,9 +73,27 @@ pub fn color_at(shapes: [Polygon], point: Point) -> Text {
   shapes.last_where(shape => shape.covers(point))?.fill else "none"
 }
 
-// Whether a color such as #4a3115 is darker than middle gray.
-pub fn is_dark(color: Str) -> Bool {
-  channels =
-    [1, 3, 5].map(at => color[at..at + 2].parse_digits(16) else panic("{color} isn't a color"))
-  channels.sum() < 3 * 128
+pub fn is_within(point: Point, area: Area) -> Bool {
+  area.x < point.x < area.x + area.width and area.y < point.y < area.y + area.height
+}
+
+// The one rectangle that a point is in.
+pub fn rectangle_at(boxes: [Rectangle], point: Point) -> Rectangle {
+  found = boxes.filter(box => is_within(point, box.area))
+  expect found.size == 1
+  found[0]
+}
+
+// The red, green and blue of a color such as #4a3115.
+fn channels(color: Str) -> List<Int> {
+  if color == "white" { return [255, 255, 255] }
+  [1, 3, 5].map(at => Int(color[at..at + 2].parse_digits(16) else panic("{color} isn't a color")))
+}
+
+// Whether a color is darker than middle gray.
+pub fn is_dark(color: Str) -> Bool { channels(color).sum() < 3 * 128 }
+
+pub fn is_red(color: Str) -> Bool {
+  parts = channels(color)
+  parts[0] >= 160 and parts[1] < 80 and parts[2] < 80
 }

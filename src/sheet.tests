@@ -21,3 +21,17 @@ test "the sheet's picture shows every tunnel, and no others" (grade: Grade, seed
   expect seen.side == puzzle.block.side and seen.openings.size == puzzle.block.tunnels.size
   for tunnel in puzzle.block.tunnels { expect seen.openings.get(tunnel) == "" }
 }
+
+test "the sheet has a blank square for every cell, drilled or not" (grade: Grade, seed: u64) {
+  puzzle = Puzzle(grade, seed)
+  (_, page) = reading.split_off_picture(draw(puzzle))
+  (texts, boxes) = (reading.texts(page), reading.rectangles(page))
+  expect boxes.size == puzzle.block.side.pow(3)
+  for cell in puzzle.block.cells() {
+    box = reading.rectangle_at(
+      boxes,
+      student.find_square(texts, (cell.layer, cell.row, cell.column)),
+    )
+    expect box.fill == "white" and not texts.any(text => reading.is_within(text.at, box.area))
+  }
+}

@@ -1,7 +1,9 @@
-// Works out a block from the picture on a page, as a student has to: finds the dark squares, and
-// checks their places against the numbers along the edges. It calls none of the drawing code.
+// Looks at a page as a student has to. It works out the block from the picture's dark squares and
+// the numbers along its edges, and finds the squares of the layers by their titles and numbers. It
+// calls none of the drawing code.
 import ./block { Block, Face, Side, Tunnel }
 import ./examples
+import ./model { Place }
 import ./reading { Polygon, Words }
 import ./svg { Point }
 
@@ -89,4 +91,15 @@ pub fn look_at(page: Str) -> Seen {
 pub fn Seen.block(self) -> Block {
   tunnels = @openings.keys().map(tunnel => (tunnel.face, tunnel.first, tunnel.second))
   examples.drilled(Side(@side), tunnels)
+}
+
+// Finds the layer's title, then the numbers of the row and the column, which follow it in pairs,
+// and returns where those line up.
+pub fn find_square(texts: [Words], place: Place) -> Point {
+  (layer, row, column) = place
+  title = texts.find_where(text => text.words.cut_text(" (").0 == "Layer {layer + 1}")
+    else panic("no title")
+  (row_label, column_label) = (texts[title + 1 + 2 * row], texts[title + 2 + 2 * column])
+  expect (row_label.words, column_label.words) == ("{row + 1}", "{column + 1}")
+  Point { x: column_label.at.x, y: row_label.at.y }
 }
