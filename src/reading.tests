@@ -3,9 +3,9 @@
 import arrays
 import ./svg { Area, Point }
 
-pub data Polygon { corners: List<Point>, fill: Text }
+pub data Polygon { corners: List<Point>, fill: Text, stroke: Text }
 pub data Rectangle { area: Area, fill: Text }
-pub data Words { at: Point, words: Text }
+pub data Words { at: Point, words: Text, size: Int, color: Text, anchor: Text }
 
 fn attribute(line: Str, name: Str) -> Text {
   (_, some(rest)) = line.cut_text(" {name}='") else panic("no {name} in {line}")
@@ -21,7 +21,7 @@ pub fn polygons(file: Str) -> List<Polygon> {
       Point { x: number(x), y: number(y) }
     })
 
-    Polygon { corners, fill: attribute(line, "fill") }
+    Polygon { corners, fill: attribute(line, "fill"), stroke: attribute(line, "stroke") }
   })
 }
 
@@ -42,7 +42,13 @@ pub fn texts(file: Str) -> List<Words> {
   file.lines().filter(line => line.starts_with("<text")).map(line => {
     (_, some(rest)) = line.cut('>') else panic("no end to the tag in {line}")
     at = Point { x: number(attribute(line, "x")), y: number(attribute(line, "y")) }
-    Words { at, words: rest.trim_suffix("</text>") }
+    Words {
+      at,
+      words: rest.trim_suffix("</text>"),
+      size: number(attribute(line, "font-size")),
+      color: attribute(line, "fill"),
+      anchor: attribute(line, "text-anchor"),
+    }
   })
 }
 
@@ -52,6 +58,25 @@ pub fn split_off_picture(file: Str) -> (Text, Text) {
   (before, some(rest)) = file.cut_text("\n<svg ") else panic("the page has no picture")
   (picture, some(after)) = rest.cut_text("</svg>\n") else panic("the picture has no end")
   ("<svg {picture}</svg>\n", "{before}\n{after}")
+}
+
+// Where a picture is on its page, and the part of its own plane that shows there.
+pub fn frame(picture: Str) -> (Area, Area) {
+  tag = picture.lines()[0]
+  view = attribute(tag, "viewBox").words().map(word => number(word))
+  (area_of(tag), Area { x: view[0], y: view[1], width: view[2], height: view[3] })
+}
+
+// Roughly what the words cover. The viewer chooses the font, so this takes Arial's average letter.
+pub fn Words.area(self) -> Area {
+  (width, height) = (@words.char_count() * @size * 45 / 100, @size * 72 / 100)
+  before = match @anchor {
+    "start" => 0
+    "middle" => width / 2
+    else => width
+  }
+
+  Area { x: @at.x - before, y: @at.y - height, width, height }
 }
 
 // All of the file's words, as one line.

@@ -1,0 +1,95 @@
+// What has to hold of any page, for someone to be able to open it, print it and read it.
+import xml
+import ./key
+import ./puzzle { Grade, Puzzle }
+import ./reading
+import ./sheet
+import ./svg { Area }
+
+// US Letter at 96 units to the inch, less half an inch all round.
+const printable = Area { x: 48, y: 48, width: 720, height: 960 }
+
+fn encloses(outer: Area, inner: Area) -> Bool {
+  outer.x <= inner.x
+    and inner.x + inner.width <= outer.x + outer.width
+    and outer.y <= inner.y
+    and inner.y + inner.height <= outer.y + outer.height
+}
+
+fn overlap(a: Area, b: Area) -> Bool {
+  a.x < b.x + b.width and b.x < a.x + a.width and a.y < b.y + b.height and b.y < a.y + a.height
+}
+
+fn expect_apart_within(frame: Area, areas: [Area]) {
+  for index, area in areas {
+    expect encloses(frame, area)
+    expect areas[..index].filter(other => overlap(area, other)) == []
+  }
+}
+
+// All words are light on dark or dark on light, and nothing is painted over them afterward.
+fn expect_legible(drawing: Str) {
+  var shapes = List<reading.Polygon>(), boxes = List<reading.Rectangle>(), written = List<Area>()
+  for line in drawing.lines() {
+    for shape in reading.polygons(line) {
+      expect not written.any(area => shape.covers(area.center()))
+      shapes.push(shape)
+    }
+
+    for box in reading.rectangles(line) {
+      expect not written.any(area => overlap(box.area, area))
+      boxes.push(box)
+    }
+
+    for text in reading.texts(line) {
+      middle = text.area().center()
+      behind = boxes.last_where(box => reading.is_within(middle, box.area))?.fill
+        else shapes.last_where(shape => shape.covers(middle))?.fill
+        else "white"
+      expect text.size >= 8 and reading.is_dark(text.color) != reading.is_dark(behind)
+      written.push(text.area())
+    }
+  }
+}
+
+fn expect_readable(file: Str) {
+  expect xml.read_all(file, xml.Limits {}) succeeds
+  expect file.starts_with(
+    "<svg xmlns='http://www.w3.org/2000/svg' width='8.5in' height='11in' viewBox='0 0 816 1056' "
+  )
+
+  (picture, page) = reading.split_off_picture(file)
+  (place, view) = reading.frame(picture)
+  expect_apart_within(printable, [place] + reading.texts(page).map(text => text.area()))
+  expect_apart_within(printable, [place] + reading.rectangles(page).map(box => box.area))
+  expect_legible(page)
+
+  // The picture is shown whole, at three fifths of its size or more, and its cubes can be counted.
+  expect place.width * 5 >= view.width * 3 and place.height * 5 >= view.height * 3
+  expect_apart_within(view, reading.texts(picture).map(text => text.area()))
+  expect_legible(picture)
+  for shape in reading.polygons(picture) {
+    expect reading.is_dark(shape.stroke)
+    expect shape.corners.all(corner => reading.is_within(corner, view))
+  }
+}
+
+fn expect_both_readable(puzzle: Puzzle) {
+  expect_readable(sheet.draw(puzzle))
+  expect_readable(key.draw(puzzle))
+}
+
+test "both pages can be opened, printed and read" (grade: Grade, seed: u64) {
+  expect_both_readable(Puzzle(grade, seed))
+}
+
+test "so can the fullest key, and the longest caption" {
+  expect_both_readable(each(Puzzle(:hard, 4), Puzzle(:medium, u64.max_value())))
+}
+
+test "both pages name their grade and seed" (grade: Grade, seed: u64) {
+  puzzle = Puzzle(grade, seed)
+  for file in [sheet.draw(puzzle), key.draw(puzzle)] {
+    expect reading.texts(file).any(text => text.words == "grade {grade.name}, seed {seed}")
+  }
+}
