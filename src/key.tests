@@ -28,6 +28,70 @@ test "the printed answers are the model's" (grade: Grade, seed: u64) {
   )
 }
 
+// Reads across and then down, by where the words are and not by their order in the file.
+fn lines_of(texts: [Words]) -> List<Text> {
+  texts
+    .sorted_by(text => (text.at.y, text.at.x))
+    .chunks_by(text => text.at.y)
+    .map(line => line.map(text => text.words).join(" "))
+}
+
+// The lines to the right of the picture, from the top down.
+fn beside_the_picture(file: Str) -> List<Text> {
+  (picture, page) = reading.split_off_picture(file)
+  (place, _) = reading.frame(picture)
+  texts = reading.texts(page)
+  bottom = baseline(texts, "Layer by layer")
+  lines_of(texts.filter(text => text.at.x > place.x + place.width and place.y < text.at.y < bottom))
+}
+
+test "each answer is on its question's line" (grade: Grade, seed: u64) {
+  puzzle = Puzzle(grade, seed)
+  paint = Model.of(puzzle.block).dip()
+  counts = [1, 2, 3].map(faces => paint.count((_, count) => count == faces))
+  expect beside_the_picture(draw(puzzle))[1..5].join("\n") == """
+    1. How many small cubes remain? {paint.size}
+    2. How many have exactly 1 painted face? {counts[0]}
+    3. How many have exactly 2 painted faces? {counts[1]}
+    4. How many have exactly 3 painted faces? {counts[2]}
+    """
+}
+
+test "the subtraction and its corrections have the model's numbers" (grade: Grade, seed: u64) {
+  puzzle = Puzzle(grade, seed)
+  model = Model.of(puzzle.block)
+  (side, tunnels) = (model.side, puzzle.block.tunnels.size)
+  whole = model.cubes.size + model.drilled_by.size
+  simple = whole - model.drilled_by.values().sum(through => through.size)
+  words = beside_the_picture(draw(puzzle)).join(" ")
+  expect words.contains(
+    "The block had {side} × {side} × {side} = {whole} cubes, and each of the {tunnels} tunnels is "
+      + "{side} cubes long. Simple subtraction gives {whole} − {tunnels} × {side} = {simple}."
+  )
+
+  var ending = ""
+  for place in model.drilled_by.keys().sorted() {
+    (layer, row, column) = place
+    by = letters_at(model, place).char_list()
+    if by.size == 1 { continue }
+    ending += " Layer {layer + 1}, row {row + 1}, column {column + 1}: "
+    ending += if by.size == 2 {
+      "twice, by {by[0]} and {by[1]}. Add back 1."
+    } else {
+      "3 times, by {by[0]}, {by[1]} and {by[2]}. Add back 2."
+    }
+  }
+
+  remain = model.cubes.size
+  expect words.ends_with(
+    if ending == "" {
+      "share no cube. So {remain} cubes remain."
+    } else {
+      "too often:{ending} So {simple} + {remain - simple} = {remain} cubes remain."
+    }
+  )
+}
+
 test "the key's picture shows the block, and letters each opening" (grade: Grade, seed: u64) {
   puzzle = Puzzle(grade, seed)
   seen = student.look_at(draw(puzzle))
@@ -105,7 +169,15 @@ test "the table adds up the model's layers, and leaves no cube out" (grade: Grad
 
   expected += " all"
   for faces in columns { expected += " {paint.count((_, n) => n == faces)}" }
-  expect reading.prose(draw(puzzle)).ends_with("{expected} {paint.size}")
+  file = draw(puzzle)
+  expect reading.prose(file).ends_with("{expected} {paint.size}")
+
+  // It reads the same on paper, and every row has an entry under each heading.
+  texts = reading.texts(file)
+  entries =
+    texts[texts.find_where(text => text.words.starts_with("Totals")) else panic("no totals")..]
+  expect lines_of(entries).join(" ") == "{expected} {paint.size}"
+  expect Set.of(entries[1..].map(text => text.at.x)).size == columns.size + 2
 }
 
 fn baseline(texts: [Words], words: Str) -> Int {
