@@ -23,5 +23,5 @@
 - Layers are numbered from the top, rows from the front and columns from the left, all from 1.
 - The key letters the tunnels from A: those from the top, then the front, then the left.
 - A seed is any whole number from 0 to 2^64 − 1. One that the program picks is below a million.
-- Saving replaces files of the same name, which hold the same puzzle. The key is saved before the sheet.
+- Saving replaces files of the same name, which hold the same puzzle. The key is saved before the sheet, and their names are printed once both are saved.
 - `--print` can't be combined with `--out`.

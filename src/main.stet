@@ -30,15 +30,21 @@ fn draw(page: Page, puzzle: Puzzle) -> Text {
 }
 
 // A file's name has the grade and the seed, so one puzzle never replaces another.
+fn file_name(puzzle: Puzzle, page: Page) -> Text {
+  "block-{puzzle.grade.name}-{puzzle.seed}-{page.name}.svg"
+}
+
 fn save(puzzle: Puzzle, folder: Path) {
   io.make_folders(folder)
 
   // The key goes first, so that a run that's cut short never leaves a sheet without its answers.
-  for page in [Page.key, Page.sheet] {
-    name = "block-{puzzle.grade.name}-{puzzle.seed}-{page.name}.svg"
-    io.save("{folder}/{name}", draw(page, puzzle))
-    Console.print("saved {name}")
+  pages = [Page.key, Page.sheet]
+  for page in pages {
+    io.save("{folder}/{file_name(puzzle, page)}", draw(page, puzzle))
   }
+
+  // Printing to a closed pipe ends the program, so it waits until both pages are safe.
+  for page in pages { Console.print("saved {file_name(puzzle, page)}") }
 }
 
 fn run(options: Options) {

@@ -1,5 +1,5 @@
 // These tests run the real main on a simulated machine.
-import server/scenarios { CommandResult, check_concurrent, read_file, run_command }
+import server/scenarios { CommandResult, check_concurrent, read_file, run_command, start_command }
 import ./model { Model }
 import ./reading
 import ./student
@@ -55,6 +55,16 @@ test "a student who has only the saved sheet reaches the saved key's answers" wi
 test "two runs can save in one folder at once" with scenarios {
   other = each("-g easy -s 1 -o club", "-g easy -s 2 -o club")
   with_tool(() => check_concurrent("-g easy -s 1 -o club", other))
+}
+
+test "both pages are saved even if nobody is reading the output" with scenarios {
+  with_tool(() => {
+    process = start_command("-g easy -s 3", has_piped_output: true)
+    process.close_output()
+    expect process.wait_for_exit(10s) is not none
+    expect read_file("block-easy-3-key.svg") == key.draw(Puzzle(:easy, 3))
+    expect read_file("block-easy-3-sheet.svg") == sheet.draw(Puzzle(:easy, 3))
+  })
 }
 
 test "a folder that can't be made is reported" with scenarios {
