@@ -1,5 +1,7 @@
 // These tests run the real main on a simulated machine.
-import server/scenarios { CommandResult, check_concurrent, read_file, run_command, start_command }
+import server/scenarios {
+  CommandResult, check_concurrent, power_loss, read_file, run_command, start_command, write_file,
+}
 import ./model { Model }
 import ./reading
 import ./student
@@ -36,6 +38,17 @@ test "with no options, it picks one seed for both pages, and saves them here" wi
   })
 }
 
+test "the seeds that it picks vary, and are below a million" with scenarios {
+  with_tool(() => {
+    seeds = List.filled_by(8, _ => {
+      digits = copy run_command("-g easy").stdout.split('-').get(2) else panic("no file was named")
+      digits.to_u64() else panic("{digits} isn't a seed")
+    })
+
+    expect Set.of(seeds).size == 8 and seeds.all(seed => seed < 1_000_000)
+  })
+}
+
 test "a student who has only the saved sheet reaches the saved key's answers" with scenarios {
   (grade, seed) = (each("easy", "medium", "hard"), each(0, 999_999))
   with_tool(() => {
@@ -55,6 +68,51 @@ test "a student who has only the saved sheet reaches the saved key's answers" wi
 test "two runs can save in one folder at once" with scenarios {
   other = each("-g easy -s 1 -o club", "-g easy -s 2 -o club")
   with_tool(() => check_concurrent("-g easy -s 1 -o club", other))
+}
+
+test "saving replaces its own two files, and leaves another puzzle's alone" with scenarios {
+  with_tool(() => {
+    for name in ["easy-3-key", "easy-3-sheet", "easy-4-key", "hard-3-key"] {
+      write_file("block-{name}.svg", "old")
+    }
+
+    expect run_command("-g easy -s 3").exit_code == 0
+    expect read_file("block-easy-3-key.svg") == key.draw(Puzzle(:easy, 3))
+    expect read_file("block-easy-3-sheet.svg") == sheet.draw(Puzzle(:easy, 3))
+    expect read_file("block-easy-4-key.svg") == "old" and read_file("block-hard-3-key.svg") == "old"
+  })
+}
+
+test "whatever fails, no page is left half written, and no sheet without its key" with scenarios {
+  (whole_key, whole_sheet) = (key.draw(Puzzle(:easy, 3)), sheet.draw(Puzzle(:easy, 3)))
+  with_tool(() => {
+    result = simulate(() => run_command("-g easy -s 3 -o club"))
+    power_loss()
+
+    saved_key = read_file("club/block-easy-3-key.svg")
+    saved_sheet = read_file("club/block-easy-3-sheet.svg")
+    expect saved_key is none or saved_key == whole_key
+    expect saved_sheet is none or (saved_sheet == whole_sheet and saved_key == whole_key)
+    expect saved_sheet is not none or (result.exit_code != 0 and result.stdout == "")
+  })
+}
+
+test "a page that can't be saved is reported" with scenarios {
+  page = each("key", "sheet")
+  scenarios.run(main, autostart: false, files: [("block-easy-3-{page}.svg/in-the-way", "")], () => {
+    result = run_command("-g easy -s 3")
+    expect result.exit_code == 1 and result.stdout == ""
+    expect result.stderr.contains("block-easy-3-{page}.svg")
+    expect read_file("block-easy-3-sheet.svg") is none
+  })
+}
+
+test "a page that can't be printed is reported" with scenarios {
+  with_tool(() => {
+    process = start_command("--print key", has_piped_output: true)
+    process.close_output()
+    expect process.wait_for_exit(10s) == 1 and process.stderr().contains("standard output")
+  })
 }
 
 test "both pages are saved even if nobody is reading the output" with scenarios {
