@@ -72,6 +72,7 @@ pub fn Block.solid(side: Side) -> Block { Block { side, tunnels: [] } }
 
 // Returns false, and drills nothing, if the opening would touch an edge or another opening.
 pub fn Block.drill(edit self, tunnel: Tunnel) -> Bool {
+  claim result == (tunnel.fits(@side) and not (old @tunnels).any(other => tunnel.crowds(other)))
   claim @side == old @side
   claim @tunnels == if result { old @tunnels + [tunnel] } else { old @tunnels }
 
@@ -87,6 +88,21 @@ pub fn Block.encloses(self, cell: Cell) -> Bool {
 
 pub fn Block.has_cube(self, cell: Cell) -> Bool {
   @encloses(cell) and not @tunnels.any(tunnel => tunnel.passes_through(cell))
+}
+
+// How many cubes lie between a cell and one of the visible faces.
+spec fn depth_behind(face: Face, cell: Cell) -> Int {
+  match face {
+    :top => cell.layer
+    :front => cell.row
+    :left => cell.column
+  }
+}
+
+// A tunnel starts on its visible face, and each step takes it one cube straight in.
+pub proof fn tunnels_run_straight(tunnel: Tunnel, depth: Size) {
+  claim depth_behind(tunnel.face, tunnel.cell_at(depth)) == depth
+  claim share_a_face(tunnel.cell_at(depth), tunnel.cell_at(depth + 1))
 }
 
 // A tunnel is clear from its visible face to the opposite one.

@@ -24,9 +24,28 @@ pub spec fn times_drilled(block: Block, cell: Cell) -> Int {
 
 spec fn overcount(block: Block, cell: Cell) -> Int { max(times_drilled(block, cell) - 1, 0) }
 
+// Whether `positions` has just those of the tunnels that pass through the cell, in order.
+spec fn names_the_tunnels(block: Block, cell: Cell, positions: [Int]) -> Bool {
+  positions
+    == range_list(0, block.tunnels.size).filter(at => block.tunnels[at].passes_through(cell))
+}
+
+// Whether `found` has each cell that tunnels share, once and with those tunnels, and nothing else.
+spec fn lists_the_crossings(block: Block, found: [Crossing]) -> Bool {
+  every cell: Cell {
+    found.count(crossing => crossing.cell == cell)
+      == Int(block.encloses(cell) and times_drilled(block, cell) >= 2)
+  }
+    and every crossing in found {
+      crossing.tunnels.size == times_drilled(block, crossing.cell)
+        and names_the_tunnels(block, crossing.cell, crossing.tunnels)
+    }
+}
+
 // The positions in the block's list of the tunnels that pass through the cell.
 pub fn tunnels_through(block: Block, cell: Cell) -> List<Int> {
   claim result.size == times_drilled(block, cell)
+  claim names_the_tunnels(block, cell, result)
 
   var found = List<Int>()
   for index, tunnel in block.tunnels {
@@ -42,11 +61,7 @@ pub fn crossings(block: Block) -> List<Crossing> {
     block.encloses(crossing.cell) and times_drilled(block, crossing.cell) >= 2
   }
 
-  claim every cell: Cell {
-    result.count(crossing => crossing.cell == cell)
-      == Int(block.encloses(cell) and times_drilled(block, cell) >= 2)
-  }
-
+  claim lists_the_crossings(block, result)
   claim result.sum(crossing => crossing.tunnels.size - 1)
     == block.cells().sum(cell => overcount(block, cell))
 
@@ -75,6 +90,11 @@ pub fn crossings(block: Block) -> List<Crossing> {
 pub fn Crossing.extra_counts(self) -> Int { @tunnels.size - 1 }
 
 pub fn Subtraction.of(block: Block) -> Subtraction {
+  claim result.whole == block.cells().size
+  claim result.tunnel_lengths
+    == block.tunnels.sum(tunnel => block.cells().count(cell => tunnel.passes_through(cell)))
+  claim lists_the_crossings(block, result.crossings)
+
   Subtraction {
     whole: block.side * block.side * block.side,
     tunnel_lengths: block.tunnels.size * block.side,
