@@ -22,6 +22,16 @@ pub spec fn times_drilled(block: Block, cell: Cell) -> Int {
   block.tunnels.count(tunnel => tunnel.passes_through(cell))
 }
 
+// How many cells are shared by two tunnels or more.
+pub spec fn shared_cells(block: Block) -> Int {
+  block.cells().count(cell => times_drilled(block, cell) >= 2)
+}
+
+// How many cells are shared by three.
+pub spec fn triple_cells(block: Block) -> Int {
+  block.cells().count(cell => times_drilled(block, cell) == 3)
+}
+
 spec fn overcount(block: Block, cell: Cell) -> Int { max(times_drilled(block, cell) - 1, 0) }
 
 // Whether `positions` has just those of the tunnels that pass through the cell, in order.
@@ -62,6 +72,8 @@ pub fn crossings(block: Block) -> List<Crossing> {
   }
 
   claim lists_the_crossings(block, result)
+  claim result.size == shared_cells(block)
+  claim result.count(crossing => crossing.tunnels.size == 3) == triple_cells(block)
   claim result.sum(crossing => crossing.tunnels.size - 1)
     == block.cells().sum(cell => overcount(block, cell))
 
