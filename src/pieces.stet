@@ -7,7 +7,9 @@ const corner = Cell { layer: 0, row: 0, column: 0 }
 
 // Cubes hold together by their faces, and not by an edge or a corner alone.
 fn attached_cubes(block: Block, cube: Cell) -> List<Cell> {
-  claim every other in result { block.has_cube(other) and share_a_face(cube, other) }
+  claim every other: Cell {
+    result.has(other) == (block.has_cube(other) and share_a_face(cube, other))
+  }
 
   cube.neighbors().filter(neighbor => block.has_cube(neighbor))
 }
@@ -36,7 +38,7 @@ spec fn is_detached(block: Block, heap: Set<Cell>) -> Bool {
 }
 
 pub fn is_one_piece(block: Block) -> Bool {
-  claim if result { holds_together(block) }
+  claim result == holds_together(block)
 
   piece = graph.reachable([corner], cube => attached_cubes(block, cube))
 
@@ -47,6 +49,9 @@ pub fn is_one_piece(block: Block) -> Bool {
       every cube in piece.keys() { heap.has(cube) }
     }
   }
+
+  // It takes every such step, so what it finds is itself a detached heap.
+  prove piece.has(corner) and is_detached(block, piece)
 
   block.cubes().all(cube => piece.has(cube))
 }
