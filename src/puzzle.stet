@@ -89,11 +89,7 @@ fn propose(side: Side, tunnel_count: Int, edit rng: random.Rng) -> Block? {
   }
 
   var faces = copy Face.all[..]
-  while faces.size < tunnel_count {
-    invariant every face: Face { faces.has(face) }
-
-    faces.push(Face.all[rng.below(Face.all.size)])
-  }
+  while faces.size < tunnel_count { faces.push(Face.all[rng.below(Face.all.size)]) }
 
   // The key letters the tunnels in order, so those of one face are kept together.
   faces.sort_by(face => Int(face))
