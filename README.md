@@ -27,13 +27,21 @@ It exits with 2 for a wrong option, and with 1 if it can't save or print a page.
 ## How sure you can be
 
 **Proved,** for every block:
-- Every tunnel goes all the way through, and no other cube is missing.
+- Every tunnel goes straight and all the way through, and no other cube is missing.
 - Every tunnel opens on the top, front or left face, with a whole ring of cubes around its opening.
 - The four answers count each remaining cube once, and count a face as painted just if no remaining cube covers it. That includes the walls of the tunnels.
-- The list of crossings has each cube that tunnels share, once, and no others. The corrected subtraction always equals the number of cubes that remain.
+- The list of crossings has each cube that tunnels share, once and with just the tunnels that share it, and no other cube. The corrected subtraction always equals the number of cubes that remain.
+- The check that a block is in one piece is right, both when it says yes and when it says no.
 
-**Checked on every run,** with a proof that a puzzle can't be made without passing: the block is in one piece, and above the easy grade at least two tunnels intersect. The program draws blocks at random until one passes. That it soon finds one is only tested.
+**Proved,** for every puzzle: it has the grade and seed that it was made from, that grade's number of cubes along an edge and of tunnels, and a tunnel from each of the three faces. Making it reads no clock, file or fresh random number.
+
+**Checked on every run,** with a proof that a puzzle can't be made without passing: the block is in one piece, its crossings are as in the table, so that tunnels intersect above the easy grade and never in it, and no question has 0 for its answer. The program draws blocks at random until one passes. That it soon finds one is only tested.
+
+The proofs stop at the block and its numbers. They say nothing about drawing those, putting them into words or saving them.
 
 **Only tested:**
-- What's on the pages. Tests read the SVG back, and compare the answers, every square of every layer, the totals and the crossings with a separate model, which drills a stack of cubes and lets paint flow in. They also check that a square of the picture is dark just where a tunnel opens.
-- The rest of the table of grades, that a seed keeps its puzzle, the options, and saving.
+- The pictures. Tests read the SVG of each whole page, and check that a square is dark just where a tunnel opens, that the edges are numbered the right way, and that only the key letters the openings. One solves a saved sheet from its picture alone, and compares the saved key's answers.
+- The rest of the pages. Tests compare the key's answers, subtraction, crossings and totals, and what every square of every layer says and whether it's red, with a separate model, which drills a stack of cubes and lets paint flow in. They check that the sheet's layers are blank.
+- That the pages are well-formed XML, keep within the margins, and have no words that overlap or can't be seen. The width of words is estimated, since the viewer chooses the font.
+- That a seed keeps its block from one release to the next, for about 360 seeds of each grade.
+- The options, and saving. With simulated crashes, power cuts and disk faults, no page is left half written, and no sheet without its key.
