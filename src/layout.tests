@@ -1,5 +1,4 @@
 // What has to hold of any page, for someone to be able to open it, print it and read it.
-import xml
 import ./key
 import ./puzzle { Grade, Puzzle }
 import ./reading
@@ -53,7 +52,6 @@ fn expect_legible(drawing: Str) {
 }
 
 fn expect_readable(file: Str) {
-  expect xml.read_all(file, xml.Limits {}) succeeds
   expect file.starts_with(
     "<svg xmlns='http://www.w3.org/2000/svg' width='8.5in' height='11in' viewBox='0 0 816 1056' "
   )

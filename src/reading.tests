@@ -1,6 +1,5 @@
 // Reads an SVG file back, so that tests can check what a person would see. The program writes one
 // element on each line.
-import arrays
 import ./svg { Area, Point }
 
 pub data Polygon { corners: List<Point>, fill: Text, stroke: Text }
@@ -26,9 +25,8 @@ pub fn polygons(file: Str) -> List<Polygon> {
 }
 
 fn area_of(line: Str) -> Area {
-  [x, y, width, height] =
-    arrays.map(["x", "y", "width", "height"], name => number(attribute(line, name)))
-  Area { x, y, width, height }
+  numbers = ["x", "y", "width", "height"].map(name => number(attribute(line, name)))
+  Area { x: numbers[0], y: numbers[1], width: numbers[2], height: numbers[3] }
 }
 
 // Leaves out the white background, which has no place of its own.
