@@ -18,3 +18,9 @@ done
 # With no options, it saves two pages here.
 "$PROGRAM" > /dev/null
 test "$(ls block-medium-*.svg | wc -l)" -eq 2
+
+# The folder may be a link to somewhere else, such as a shared drive.
+mkdir home drive
+ln -s ../drive home/club
+(cd home && "$PROGRAM" --grade easy --seed 3 --out club > /dev/null)
+test -s drive/block-easy-3-sheet.svg
