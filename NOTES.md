@@ -24,4 +24,5 @@
 - The key letters the tunnels from A: those from the top, then the front, then the left.
 - A seed is any whole number from 0 to 2^64 − 1. One that the program picks is below a million.
 - Saving replaces files of the same name, which hold the same puzzle. The key is saved before the sheet, and their names are printed once both are saved.
+- `--out` may lead through links to anywhere. A link under a page's own name is refused.
 - `--print` can't be combined with `--out`.

@@ -1,6 +1,7 @@
 stet 55 sha384:26ddffcae810c9e652173bd82c143449b901fbec22662ef3d37be99e9c436ea6b13803723d2f2c6d0cbd96cded67af8a
 
-// All that this program may access.
+// All that this program may access. It lists the pages and not the current folder, since no link
+// may lead out of a listed folder, even one that --out names.
 limits src/main.stet
-  may edit $--out, .
+  may edit args, block-*.svg
   only src/main may use files

@@ -41,3 +41,16 @@ for name in . .. club near far far/shared far/.. absolute chain; do
     expect_saved tree/drive "../home/$path" --out "../home/$path"
   done
 done
+
+# A link that someone left under a page's name is refused, so it can't have another file replaced.
+for options in "" "--out ." "--out ../home"; do
+  for page in sheet key; do
+    make_tree
+    echo precious > tree/home/block-other.svg
+    ln -s block-other.svg tree/home/block-easy-3-$page.svg
+    status=0
+    (cd tree/home && "$PROGRAM" --grade easy --seed 3 $options 2> /dev/null) || status=$?
+    test $status -eq 1
+    test "$(cat tree/home/block-other.svg)" = precious
+  done
+done
