@@ -115,11 +115,11 @@ test "a page that can't be printed is reported" with scenarios {
   })
 }
 
-test "both pages are saved even if nobody is reading the output" with scenarios {
+test "if nobody is reading the output, both pages are saved and that's reported" with scenarios {
   with_tool(() => {
     process = start_command("-g easy -s 3", has_piped_output: true)
     process.close_output()
-    expect process.wait_for_exit(10s) is not none
+    expect process.wait_for_exit(10s) == 1 and process.stderr().contains("standard output")
     expect read_file("block-easy-3-key.svg") == key.draw(Puzzle(:easy, 3))
     expect read_file("block-easy-3-sheet.svg") == sheet.draw(Puzzle(:easy, 3))
   })

@@ -24,3 +24,13 @@ mkdir home drive
 ln -s ../drive home/club
 (cd home && "$PROGRAM" --grade easy --seed 3 --out club > /dev/null)
 test -s drive/block-easy-3-sheet.svg
+
+# Output that's lost to a full disk is an ordinary failure, and not a crash.
+if [ -c /dev/full ]; then
+  for options in "--print key" "--out full"; do
+    status=0
+    "$PROGRAM" $options > /dev/full 2> errors || status=$?
+    test $status -eq 1
+    grep -q "the disk is full" errors
+  done
+fi
