@@ -22,7 +22,7 @@ Both pages show their grade and seed, and those two always give the same puzzle 
 | medium | 5 or 6 | 4 or 5 | 1 to 3, each shared by two tunnels |
 | hard | 6 or 7 | 6 to 8 | 4 to 6, of which 1 or 2 are shared by three |
 
-It exits with 2 for a wrong option, and with 1 if it can't save or print a page.
+It exits with 2 for a wrong option, and with 1 if it can't save or print a page. If it saves both pages but can't print their names, it exits with 1 too, and the pages stay.
 
 ## How sure you can be
 

@@ -43,8 +43,8 @@ fn save(puzzle: Puzzle, folder: Path) {
     io.save("{folder}/{file_name(puzzle, page)}", draw(page, puzzle))
   }
 
-  // Printing to a closed pipe ends the program, so it waits until both pages are safe.
-  for page in pages { Console.print("saved {file_name(puzzle, page)}") }
+  // Printing can fail, so it waits until both pages are safe.
+  io.write_stdout(pages.map(page => "saved {file_name(puzzle, page)}\n").join(""))
 }
 
 fn run(options: Options) {
