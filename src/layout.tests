@@ -91,3 +91,11 @@ test "both pages name their grade and seed" (grade: Grade, seed: u64) {
     expect reading.texts(file).any(text => text.words == "grade {grade.name}, seed {seed}")
   }
 }
+
+// Chromium draws this heading 26.1 times as wide as its size in DejaVu Sans Bold.
+test "the key's longest heading stays on the paper where there's no Arial" {
+  texts = reading.texts(key.draw(Puzzle(:medium, 0)))
+  heading = texts.first_where(text => text.words == "Where simple subtraction counts a cube twice")
+    else panic("no heading")
+  expect heading.at.x + heading.size * 261 / 10 <= printable.x + printable.width
+}
