@@ -26,7 +26,8 @@ fn expect_apart_within(frame: Area, areas: [Area]) {
   }
 }
 
-// All words are light on dark or dark on light, and nothing is painted over them afterward.
+// All words are light on dark or dark on light, those in a box stay inside it, and nothing is
+// painted over them afterward.
 fn expect_legible(drawing: Str) {
   var shapes = List<reading.Polygon>(), boxes = List<reading.Rectangle>(), written = List<Area>()
   for line in drawing.lines() {
@@ -42,9 +43,9 @@ fn expect_legible(drawing: Str) {
 
     for text in reading.texts(line) {
       middle = text.area().center()
-      behind = boxes.last_where(box => reading.is_within(middle, box.area))?.fill
-        else shapes.last_where(shape => shape.covers(middle))?.fill
-        else "white"
+      tile = boxes.last_where(box => reading.is_within(middle, box.area))
+      if tile is some(box) { expect encloses(box.area, text.area()) }
+      behind = tile?.fill else shapes.last_where(shape => shape.covers(middle))?.fill else "white"
       expect text.size >= 8 and reading.is_dark(text.color) != reading.is_dark(behind)
       written.push(text.area())
     }
@@ -83,6 +84,14 @@ test "both pages can be opened, printed and read" (grade: Grade, seed: u64) {
 
 test "so can the fullest key, and the longest caption" {
   expect_both_readable(each(Puzzle(:hard, 4), Puzzle(:medium, u64.max_value())))
+}
+
+// About one hard block in 30,000 has a cube with five painted faces, which adds a column.
+test "so can the widest table of totals" {
+  puzzle = Puzzle(:hard, 46_606)
+  expect puzzle.block.side == 7
+  expect reading.prose(key.draw(puzzle)).contains("Totals by painted faces  0 1 2 3 4 5 all")
+  expect_both_readable(puzzle)
 }
 
 test "both pages name their grade and seed" (grade: Grade, seed: u64) {

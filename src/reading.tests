@@ -1,10 +1,11 @@
 // Reads an SVG file back, so that tests can check what a person would see. The program writes one
 // element on each line.
+import ./lettering
 import ./svg { Area, Point }
 
 pub data Polygon { corners: List<Point>, fill: Text, stroke: Text }
 pub data Rectangle { area: Area, fill: Text }
-pub data Words { at: Point, words: Text, size: Int, color: Text, anchor: Text }
+pub data Words { at: Point, words: Text, size: Int, is_bold: Bool, color: Text, anchor: Text }
 
 fn attribute(line: Str, name: Str) -> Text {
   (_, some(rest)) = line.cut_text(" {name}='") else panic("no {name} in {line}")
@@ -44,6 +45,7 @@ pub fn texts(file: Str) -> List<Words> {
       at,
       words: rest.trim_suffix("</text>"),
       size: number(attribute(line, "font-size")),
+      is_bold: attribute(line, "font-weight") == "bold",
       color: attribute(line, "fill"),
       anchor: attribute(line, "text-anchor"),
     }
@@ -65,9 +67,9 @@ pub fn frame(picture: Str) -> (Area, Area) {
   (area_of(tag), Area { x: view[0], y: view[1], width: view[2], height: view[3] })
 }
 
-// Roughly what the words cover. The viewer chooses the font, so this takes Arial's average letter.
+// What the words cover in a wide font, from their baseline to the top of a capital.
 pub fn Words.area(self) -> Area {
-  (width, height) = (@words.char_count() * @size * 45 / 100, @size * 72 / 100)
+  (width, height) = (lettering.width(@words, @size, @is_bold), @size * 72 / 100)
   before = match @anchor {
     "start" => 0
     "middle" => width / 2
