@@ -42,6 +42,6 @@ The proofs stop at the block and its numbers. They say nothing about drawing tho
 **Only tested:**
 - The pictures. Tests read the SVG of each whole page, and check that a square is dark just where a tunnel opens, that the edges are numbered the right way, and that only the key letters the openings. One solves a saved sheet from its picture alone, and compares the saved key's answers.
 - The rest of the pages. Tests compare the key's answers, subtraction, crossings and totals, and what every square of every layer says and whether it's red, with a separate model, which drills a stack of cubes and lets paint flow in. They check that the sheet's layers are blank.
-- That the pages are well-formed XML (by a script that needs Python 3), keep within the margins, and have no words that overlap or can't be seen. The width of words is estimated, since the viewer chooses the font.
+- That the pages are well-formed XML (by a script that needs Python 3), keep within the margins, and have no words that overlap or can't be seen. The viewer chooses the font, so the tests allow for the letter widths of Arial and of the wider DejaVu Sans. A font that's wider still may not fit.
 - That a seed keeps its block from one release to the next, for about 360 seeds of each grade.
-- The options, and saving. With simulated crashes, power cuts and disk faults, no page is left half written, and no sheet without its key.
+- The options, and saving, including through links and with a full or closed output. With simulated crashes, power cuts and disk faults, no page is left half written, and no sheet without its key.

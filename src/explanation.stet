@@ -45,7 +45,7 @@ pub fn Explanation.of(block: Block) -> Explanation {
       simple,
       crossings: [],
       conclusion: "It would count a cube twice if two tunnels shared it, but no tunnels cross in "
-        + "this block. Tunnels that only brush past each other share no cube. "
+        + "this block. Tunnels that only brush past each other share no cube.\n"
         + "So {subtraction.corrected()} cubes remain.",
     }
   }

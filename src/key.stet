@@ -10,7 +10,7 @@ import ./sheet
 import ./svg { Area, Font, Point, margin }
 
 // The text to the right of the picture.
-const column_left = 392
+const column_left = 386
 const column_right = svg.page_width - margin
 
 const tunnel_color = "#3a2a17"
@@ -52,14 +52,15 @@ fn answer_list(block: Block) -> Html {
 fn explain(explanation: Explanation) -> Html {
   width = column_right - column_left
   var y = 258
-  var parts: List<Html> = [svg.text(column_left, 236, svg.heading, explanation.heading)]
+  heading_font = Font { ..svg.heading, size: 14 }
+  var parts: List<Html> = [svg.text(column_left, 236, heading_font, explanation.heading)]
   for words in explanation.simple {
     parts.push(svg.paragraph(column_left, edit y, width, svg.body, words))
   }
 
   y += 4
   for line in explanation.crossings {
-    parts.push(svg.text(column_left + 10, y, Font { ..svg.body, color: crossing_color }, line))
+    parts.push(svg.text(column_left, y, Font { ..svg.small, color: crossing_color }, line))
     y += 18
   }
 
@@ -96,7 +97,7 @@ fn layer_guide(block: Block) -> Html {
   var y = 522
   Html.join([
     svg.text(margin, 500, svg.heading, "Layer by layer"),
-    svg.paragraph(margin, edit y, svg.content_width, svg.body, note),
+    svg.paragraph(margin, edit y, svg.content_width, svg.small, note),
   ])
 }
 
@@ -126,7 +127,7 @@ fn totals(block: Block, area: Area) -> Html {
   ]
   for down, row in rows {
     is_bold = down == 0 or down == rows.size - 1
-    font = Font { size: 11, weight: if is_bold { :bold } else { :normal } }
+    font = Font { size: 10, weight: if is_bold { :bold } else { :normal } }
     for across, entry in row {
       color = if is_bold and columns.get(across - 1) is some(faces) {
         paint_color(faces)

@@ -5,7 +5,7 @@ import ./picture
 import ./puzzle { Puzzle, asked_faces }
 import ./svg { Area, Font, Point, content_width, margin }
 
-const story_font = Font { size: 15 }
+const story_font = Font { size: 14 }
 
 // The key uses the same words, in the same order.
 pub fn questions() -> List<Text> {
@@ -27,7 +27,7 @@ fn story(puzzle: Puzzle) -> Text {
 }
 
 fn answer_lines() -> Html {
-  (left, right) = (470, svg.page_width - margin)
+  (left, right) = (456, svg.page_width - margin)
   var parts = List<Html>()
   for index, question in questions() {
     y = 222 + index * 72
@@ -44,7 +44,7 @@ pub fn draw(puzzle: Puzzle) -> Text {
   var y = 112
   svg.page("The Drilled and Painted Block", puzzle.caption(), [
     svg.paragraph(margin, edit y, content_width, story_font, story(puzzle)),
-    picture.draw(puzzle.block, Area { x: margin, y: 192, width: 410, height: 310 }),
+    picture.draw(puzzle.block, Area { x: margin, y: 192, width: 396, height: 310 }),
     answer_lines(),
     svg.text(margin, 536, svg.heading, "Room to work"),
     svg.text(margin, 558, svg.body, layers.how_to_read),

@@ -19,6 +19,7 @@ pub type Weight = normal | bold
 pub data Font { size: Int, weight: Weight = :normal, color: Str = ink, anchor: Anchor = :start }
 
 pub const body = Font { size: 13 }
+pub const small = Font { size: 12 }
 pub const heading = Font { size: 17, weight: :bold }
 
 pub fn Point.moved(self, right: Int, down: Int) -> Point { Point { x: @x + right, y: @y + down } }
@@ -37,8 +38,8 @@ pub fn label(center: Point, font: Font, words: Str) -> Html {
 
 // Wraps the words to a width, starting at the baseline `y`, and moves `y` on to the next baseline.
 pub fn paragraph(x: Int, edit y: Int, width: Int, font: Font, words: Str) -> Html {
-  // The viewer chooses the font, so this allows for a little more than Arial's average letter.
-  letter_width = F64(font.size) * 0.49
+  // The viewer chooses the font, so this allows for the average letter of a wide one, DejaVu Sans.
+  letter_width = F64(font.size) * 0.53
   var lines = List<Html>()
   for row in wrapping.at_spaces(words, F64(width), word => F64(word.char_count()) * letter_width) {
     lines.push(text(x, y, font, row))
@@ -75,8 +76,8 @@ pub fn fitted(area: Area, view: Area, drawing: [Html]) -> Html {
 pub fn page(title: Str, caption: Str, content: [Html]) -> Text {
   right = page_width - margin
   header = [
-    text(margin, 68, Font { size: 24, weight: :bold }, title),
-    text(right, 68, Font { size: 13, color: faint_ink, anchor: :end }, caption),
+    text(margin, 68, Font { size: 21, weight: :bold }, title),
+    text(right, 68, Font { ..small, color: faint_ink, anchor: :end }, caption),
     line(Point { x: margin, y: 80 }, Point { x: right, y: 80 }, ink, 2),
   ]
 
