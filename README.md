@@ -28,7 +28,7 @@ It exits with 2 for a wrong option, and with 1 if it can't save or print a page.
 
 **Proved,** for every block:
 - Every tunnel goes straight and all the way through, and no other cube is missing.
-- Every tunnel opens on the top, front or left face, with a whole ring of cubes around its opening.
+- Every tunnel has an opening of its own on the top, front or left face, with a whole ring of cubes around it.
 - The four answers count each remaining cube once, and count a face as painted just if no remaining cube covers it. That includes the walls of the tunnels.
 - The list of crossings has each cube that tunnels share, once and with just the tunnels that share it, and no other cube. The corrected subtraction always equals the number of cubes that remain.
 - The check that a block is in one piece is right, both when it says yes and when it says no.

@@ -128,6 +128,12 @@ pub proof fn openings_stand_alone(block: Block, tunnel: Tunnel, beside: Tunnel) 
   claim block.has_cube(beside.cell_at(0))
 }
 
+// No tunnel is drilled twice, so a block has as many openings as tunnels.
+pub proof fn openings_differ(block: Block, earlier: Int, later: Int) {
+  require 0 <= earlier < later < block.tunnels.size
+  claim block.tunnels[earlier].cell_at(0) != block.tunnels[later].cell_at(0)
+}
+
 // Every cell of the block, drilled or not, from the top layer down.
 pub fn Block.cells(self) -> List<Cell> {
   claim every cell: Cell { result.count(each => each == cell) == Int(@encloses(cell)) }
