@@ -4,6 +4,7 @@
 - Should cubes with no paint, or with four or more painted faces, be asked about? The spec names one, two and three. The sheet asks for exactly those, and the key also counts the rest, so that its totals add up.
 - May tunnels intersect at the easiest grade? The spec allows either. Here they never do, so simple subtraction works there.
 - Do two tunnels intersect if they only brush past each other, in neighboring layers? Here they don't: to intersect is to share a small cube.
+- Is the easy grade varied enough? It has only 612 blocks, with 20 sets of answers among them, and one set comes up for about one seed in seven. A side of 6 would add more, but would give easy seeds new blocks, so keys would stop matching sheets that are already printed.
 
 ## Rules that must always hold
 1. Every tunnel goes straight and all the way through, and no other cube is missing.
