@@ -1,4 +1,5 @@
 // What has to hold of any page, for someone to be able to open it, print it and read it.
+import crc
 import ./key
 import ./puzzle { Grade, Puzzle }
 import ./reading
@@ -107,4 +108,16 @@ test "the key's longest heading stays on the paper where there's no Arial" {
   heading = texts.first_where(text => text.words == "Where simple subtraction counts a cube twice")
     else panic("no heading")
   expect heading.at.x + heading.size * 261 / 10 <= printable.x + printable.width
+}
+
+// A checksum of the first ten seeds' files, as they were before there were rounds.
+fn fingerprint(grade: Grade, draw: fn(Puzzle) -> Text) -> u32 {
+  crc.crc32(0, List.filled_by(10, seed => draw(Puzzle(grade, u64(seed)))).join(""))
+}
+
+test "a single puzzle's pages stay exactly as they are" {
+  expect Grade.all.map(grade => fingerprint(grade, sheet.draw))
+    == [2_924_112_244, 3_183_888_368, 2_891_295_919]
+  expect Grade.all.map(grade => fingerprint(grade, key.draw))
+    == [2_322_469_540, 953_972_231, 2_936_830_900]
 }
