@@ -5,7 +5,7 @@ import ./counting
 import ./explanation { Explanation }
 import ./layers
 import ./picture
-import ./puzzle { Puzzle, asked_faces }
+import ./puzzle { Puzzle }
 import ./sheet
 import ./svg { Area, Font, Point, margin }
 
@@ -24,23 +24,10 @@ table paint_color(faces: Int) -> Str {
   else => "#dcc3f0"
 }
 
-// In the order of the sheet's questions.
-fn answers(block: Block) -> List<Int> {
-  claim result.size == 4 and result[0] == block.cubes().size
-  claim every faces in 1..=3 {
-    result[faces] == block.cubes().count(cube => block.open_faces(cube) == faces)
-  }
-
-  cubes = block.cubes()
-  var found: List<Int> = [cubes.size]
-  for faces in asked_faces { found.push(counting.with_paint(block, cubes, faces)) }
-  found
-}
-
-fn answer_list(block: Block) -> Html {
+fn answer_list(puzzle: Puzzle) -> Html {
   var parts: List<Html> = [svg.text(column_left, 112, svg.heading, "Answers")]
   questions = sheet.questions()
-  for index, answer in answers(block) {
+  for index, answer in puzzle.answers() {
     y = 136 + index * 22
     parts.push(svg.text(column_left, y, Font { size: 14 }, "{index + 1}. {questions[index]}"))
     parts.push(svg.text(column_right, y, Font { ..svg.heading, anchor: :end }, "{answer}"))
@@ -147,7 +134,7 @@ pub fn draw(puzzle: Puzzle) -> Text {
   block = puzzle.block
   svg.page("Key to the Drilled and Painted Block", puzzle.caption(), [
     picture.draw_lettered(block, Area { x: margin, y: 100, width: 330, height: 360 }),
-    answer_list(block),
+    answer_list(puzzle),
     explain(Explanation.of(block)),
     layer_guide(block),
     layers.draw(block.side, (cell, area) => layer_square(block, cell, area)),

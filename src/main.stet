@@ -8,14 +8,15 @@ import ./sheet
 // A seed that the program picks is short enough to copy from a printed page.
 const fresh_seeds = 1_000_000
 
-type Page = sheet | key
+// The answers are plain text, which is printed but never saved.
+type Page = sheet | key | answers
 
 // Makes a counting puzzle about a drilled and painted block, and saves its sheet and key as SVG.
 data Options {
   grade: Grade = :medium,  // how hard the puzzle is
   seed: u64?,              // which puzzle to make; a new one if it's left out
   out: cli.File?,          // the folder to save in; the current one if it's left out
-  print: Page?,            // print this page, and save nothing
+  print: Page?,            // print this, and save nothing
 } where out is none or print is none, "--print saves nothing, so it can't be used with --out"
 
 Options is cli.Cli {
@@ -26,6 +27,7 @@ fn draw(page: Page, puzzle: Puzzle) -> Text {
   match page {
     :sheet => sheet.draw(puzzle)
     :key => key.draw(puzzle)
+    :answers => puzzle.answer_line()
   }
 }
 

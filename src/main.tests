@@ -19,6 +19,14 @@ test "it prints the sheet or the key for a grade and a seed, and saves nothing" 
   })
 }
 
+test "it prints a puzzle's answers as one line, and saves nothing" with scenarios {
+  with_tool(() => {
+    expect run_command("--grade hard --seed 4 --print answers")
+      == CommandResult { stdout: "hard, seed 4: 301 112 96 38\n" }
+    expect read_file("block-hard-4-key.svg") is none
+  })
+}
+
 test "it saves both pages in a folder, which it makes" with scenarios {
   with_tool(() => {
     expect run_command("-g easy -s 3 --out club/week1")
@@ -141,6 +149,7 @@ test "a wrong option is refused" with scenarios {
     "extra",
     "--print both",
     "--print key --out club",
+    "--print answers --out club",
   )
 
   with_tool(() => {

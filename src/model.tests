@@ -63,6 +63,12 @@ pub fn Model.dip(self) -> Map<Place, Int> {
   Map.of(@cubes.keys(), cube => (cube, beside(cube).count(place => paint.has(place))))
 }
 
+// How many cubes remain, and how many have one, two and three painted faces.
+pub fn Model.answers(self) -> List<Int> {
+  paint = @dip()
+  [paint.size] + [1, 2, 3].map(faces => paint.count((_, count) => count == faces))
+}
+
 pub fn Model.is_one_piece(self) -> Bool {
   flood(@cubes.keys()[0], place => @cubes.has(place)).size == @cubes.size
 }

@@ -80,6 +80,24 @@ pub fn Puzzle.new(grade: Grade, seed: u64) -> Puzzle uses nothing {
 // What a sheet and its key both say, so that they can be matched up and made again.
 pub fn Puzzle.caption(self) -> Text { "grade {@grade.name}, seed {@seed}" }
 
+// In the order of the sheet's questions.
+pub fn Puzzle.answers(self) -> List<Int> {
+  claim result.size == 4 and result[0] == @block.cubes().size
+  claim every faces in 1..=3 {
+    result[faces] == @block.cubes().count(cube => @block.open_faces(cube) == faces)
+  }
+
+  cubes = @block.cubes()
+  var found: List<Int> = [cubes.size]
+  for faces in asked_faces { found.push(counting.with_paint(@block, cubes, faces)) }
+  found
+}
+
+// As in "hard, seed 4: 301 112 96 38".
+pub fn Puzzle.answer_line(self) -> Text {
+  "{@grade.name}, seed {@seed}: {@answers().map(answer => "{answer}").join(" ")}\n"
+}
+
 // Drills from each face at least once. Returns none if two openings turn out to touch.
 fn propose(side: Side, tunnel_count: Int, edit rng: random.Rng) -> Block? {
   claim if result is some(block) {

@@ -28,6 +28,12 @@ test "any seed gives a puzzle that keeps the rules" (grade: Grade, seed: u64) {
   expect_rules(grade, seed)
 }
 
+test "the line of answers has the model's, in order" (grade: Grade, seed: u64) {
+  puzzle = Puzzle(grade, seed)
+  [remain, one, two, three] = Model.of(puzzle.block).answers() else panic("not four answers")
+  expect puzzle.answer_line() == "{grade.name}, seed {seed}: {remain} {one} {two} {three}\n"
+}
+
 test "the largest seed gives a puzzle" { expect_rules(each(Grade.all), u64.max_value()) }
 
 test "seeds reach every side and every number of tunnels of a grade" {
