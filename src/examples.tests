@@ -1,5 +1,6 @@
-// Blocks that several test files use.
+// Blocks and rounds that several test files use.
 import ./block { Block, Face, Side, Tunnel }
+import ./lineup { Lineup }
 
 // Each tunnel is its face and the place of its opening.
 pub fn drilled(side: Side, tunnels: [(Face, Int, Int)]) -> Block {
@@ -24,3 +25,9 @@ pub fn drilled_where_possible(side: Side, attempts: [Attempt]) -> Block {
 
   result
 }
+
+// Generated tests draw these, so that their rounds are small, and may lack any grade.
+pub type Few = Int where 0 <= it <= 4
+pub data Wish { easy: Few, medium: Few, hard: Few } where easy + medium + hard > 0
+
+pub fn Wish.lineup(self) -> Lineup { Lineup { easy: @easy, medium: @medium, hard: @hard } }
