@@ -7,7 +7,7 @@ import ./layers
 import ./picture
 import ./puzzle { Puzzle }
 import ./sheet
-import ./svg { Area, Font, Point, margin }
+import ./svg { Area, Font, Page, Point, margin }
 
 // The text to the right of the picture.
 const column_left = 386
@@ -130,14 +130,18 @@ fn totals(block: Block, area: Area) -> Html {
   Html.join(parts)
 }
 
-pub fn draw(puzzle: Puzzle) -> Text {
+pub fn page(puzzle: Puzzle) -> Page {
   block = puzzle.block
-  svg.page("Key to the Drilled and Painted Block", puzzle.caption(), [
+  content: List<Html> = [
     picture.draw_lettered(block, Area { x: margin, y: 100, width: 330, height: 360 }),
     answer_list(puzzle),
     explain(Explanation.of(block)),
     layer_guide(block),
     layers.draw(block.side, (cell, area) => layer_square(block, cell, area)),
     totals(block, layers.spare_place(block.side)),
-  ])
+  ]
+
+  Page { title: "Key to the Drilled and Painted Block", caption: puzzle.caption(), content }
 }
+
+pub fn draw(puzzle: Puzzle) -> Text { page(puzzle).file() }

@@ -3,7 +3,7 @@ import markup
 import ./layers
 import ./picture
 import ./puzzle { Puzzle, asked_faces }
-import ./svg { Area, Font, Point, content_width, margin }
+import ./svg { Area, Font, Page, Point, content_width, margin }
 
 const story_font = Font { size: 14 }
 
@@ -40,14 +40,18 @@ fn answer_lines() -> Html {
   Html.join(parts)
 }
 
-pub fn draw(puzzle: Puzzle) -> Text {
+pub fn page(puzzle: Puzzle) -> Page {
   var y = 112
-  svg.page("The Drilled and Painted Block", puzzle.caption(), [
+  content: List<Html> = [
     svg.paragraph(margin, edit y, content_width, story_font, story(puzzle)),
     picture.draw(puzzle.block, Area { x: margin, y: 192, width: 396, height: 310 }),
     answer_lines(),
     svg.text(margin, 536, svg.heading, "Room to work"),
     svg.text(margin, 558, svg.body, layers.how_to_read),
     layers.draw(puzzle.block.side, (_, area) => svg.rectangle(area, "white")),
-  ])
+  ]
+
+  Page { title: "The Drilled and Painted Block", caption: puzzle.caption(), content }
 }
+
+pub fn draw(puzzle: Puzzle) -> Text { page(puzzle).file() }

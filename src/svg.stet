@@ -72,22 +72,31 @@ pub fn fitted(area: Area, view: Area, drawing: [Html]) -> Html {
   "<svg x='{area.x}' y='{area.y}' width='{area.width}' height='{area.height}' viewBox='{view.x} {view.y} {view.width} {view.height}'>\n{drawing}</svg>\n"
 }
 
-// A whole SVG file, with a title at its top left and a caption at its top right.
-pub fn page(title: Str, caption: Str, content: [Html]) -> Text {
+// A page has a title at its top left and a caption at its top right.
+pub data Page { title: Text, caption: Text, content: List<Html> }
+
+fn Page.drawing(self) -> Html {
   right = page_width - margin
   header = [
-    text(margin, 68, Font { size: 21, weight: :bold }, title),
-    text(right, 68, Font { ..small, color: faint_ink, anchor: :end }, caption),
+    text(margin, 68, Font { size: 21, weight: :bold }, @title),
+    text(right, 68, Font { ..small, color: faint_ink, anchor: :end }, @caption),
     line(Point { x: margin, y: 80 }, Point { x: right, y: 80 }, ink, 2),
   ]
 
-  file: Html = """
+  "{Html.join(header)}{@content}"
+}
+
+fn Page.on_paper(self, drawing: [Html]) -> Html {
+  """
     <svg xmlns='http://www.w3.org/2000/svg' width='8.5in' height='11in' viewBox='0 0 {page_width} {page_height}' font-family='Helvetica, Arial, sans-serif'>
-    <title>{title} ({caption})</title>
+    <title>{@title} ({@caption})</title>
     <rect width='100%' height='100%' fill='white'/>
-    {Html.join(header)}{content}</svg>
+    {drawing}</svg>
 
     """
-
-  file.xml()
 }
+
+pub fn Page.draw(self) -> Html { @on_paper([@drawing()]) }
+
+// A whole SVG file.
+pub fn Page.file(self) -> Text { @draw().xml() }
