@@ -1,8 +1,11 @@
 // What has to hold of any page, for someone to be able to open it, print it and read it.
 import crc
+import ./booklet
 import ./key
+import ./lineup { Lineup }
 import ./puzzle { Grade, Puzzle }
 import ./reading
+import ./round { Round }
 import ./sheet
 import ./svg { Area }
 
@@ -120,4 +123,31 @@ test "a single puzzle's pages stay exactly as they are" {
     == [2_924_112_244, 3_183_888_368, 2_891_295_919]
   expect Grade.all.map(grade => fingerprint(grade, key.draw))
     == [2_322_469_540, 953_972_231, 2_936_830_900]
+}
+
+// The shrunk page keeps its shape, and its content is within the margins and clear of the banner.
+fn expect_problem_readable(file: Str) {
+  page = reading.split_off_banner(file)
+  place = page.place
+  expect place.width * 1056 == place.height * 816 and place.width * 100 >= 816 * 95
+  expect encloses(Area { x: 0, y: 0, width: 816, height: 1056 }, place)
+  content = Area {
+    x: place.x + printable.x * place.width / 816,
+    y: place.y + printable.y * place.width / 816,
+    width: printable.width * place.width / 816,
+    height: printable.height * place.width / 816,
+  }
+
+  expect_apart_within(printable, [content] + reading.texts(page.banner).map(text => text.area()))
+  expect reading.lines(page.banner).all(((start, end)) => max(start.y, end.y) < content.y)
+  expect_legible(page.banner)
+  expect_readable(page.alone)
+}
+
+fn fullest_round() -> Round { Round(Lineup.parse("easy:10,medium:10,hard:10"), 999_999) }
+
+test "every sheet of a full round can be printed and read" {
+  (_, pages) = reading.split_into_pages(booklet.sheets(fullest_round()))
+  expect pages.size == 30
+  for page in pages { expect_problem_readable(page) }
 }

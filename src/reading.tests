@@ -122,3 +122,38 @@ pub fn is_red(color: Str) -> Bool {
   parts = channels(color)
   parts[0] >= 160 and parts[1] < 80 and parts[2] < 80
 }
+
+// Splits a round's file into what comes before its pages, and the pages. Nothing may follow them.
+pub fn split_into_pages(file: Str) -> (Text, List<Text>) {
+  body = file.strip_suffix("</body>\n</html>\n") else panic("the file has no end")
+  start = "<svg xmlns="
+  parts = body.split_text(start).list()
+  (parts[0], parts[1..].map(part => "{start}{part}"))
+}
+
+// A page of a round, taken apart.
+pub data Problem {
+  banner: Text,  // the elements above the shrunk page
+  place: Area,   // where the shrunk page is
+  alone: Text,   // the page as it would be with no banner, at its full size
+}
+
+pub fn split_off_banner(page: Str) -> Problem {
+  (before, some(rest)) = page.cut_text("\n<svg ") else panic("nothing is shrunk")
+  (place, view) = frame("<svg {rest}")
+  expect view == Area { x: 0, y: 0, width: 816, height: 1056 }
+
+  // The paper takes three lines.
+  above = before.lines()
+  (_, some(drawing)) = rest.cut('\n') else panic("the page is empty")
+  alone = "{above[..3].join("\n")}\n{drawing.trim_suffix("</svg>\n")}"
+  Problem { banner: above[3..].join("\n"), place, alone }
+}
+
+// Where each straight line starts and ends.
+pub fn lines(file: Str) -> List<(Point, Point)> {
+  file.lines().filter(line => line.starts_with("<line")).map(line => {
+    ends = ["x1", "y1", "x2", "y2"].map(name => number(attribute(line, name)))
+    (Point { x: ends[0], y: ends[1] }, Point { x: ends[2], y: ends[3] })
+  })
+}

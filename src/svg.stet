@@ -100,3 +100,16 @@ pub fn Page.draw(self) -> Html { @on_paper([@drawing()]) }
 
 // A whole SVG file.
 pub fn Page.file(self) -> Text { @draw().xml() }
+
+// A page fills its paper, so it has to shrink to make room for a banner. Its bottom margin stays
+// where it was.
+const shrunk = Area { x: 17, y: 42, width: page_width * 23 / 24, height: page_height * 23 / 24 }
+
+// The room above a shrunk page, as wide as its content.
+pub const banner = Area { x: 63, y: margin, width: content_width * 23 / 24, height: 28 }
+
+// The same page, below some shapes that are in `banner`.
+pub fn Page.draw_below(self, shapes: [Html]) -> Html {
+  whole = Area { x: 0, y: 0, width: page_width, height: page_height }
+  @on_paper([Html.join(shapes), fitted(shrunk, whole, [@drawing()])])
+}

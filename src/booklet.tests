@@ -1,0 +1,41 @@
+import ./examples { Wish }
+import ./lineup { Lineup }
+import ./puzzle { Puzzle }
+import ./reading
+import ./round { Seed }
+
+fn expected_head(title: Str) -> Text {
+  "<!doctype html>\n<html lang='en'>\n<head>\n<meta charset='utf-8'>\n<title>{title}</title>\n"
+    + "{style.text()}</head>\n<body>\n"
+}
+
+// This accounts for every line of the file, so there's nowhere left for an answer to hide.
+test "the students' file has each problem's own sheet and banner, and nothing else" (
+  wish: Wish,
+  seed: Seed,
+) {
+  round = Round(wish.lineup(), seed)
+  (head, pages) = reading.split_into_pages(sheets(round))
+  expect head
+    == expected_head("The Drilled and Painted Block (round {round.lineup.list()}, seed {seed})")
+  expect pages.size == wish.easy + wish.medium + wish.hard
+  for index, problem in round.problems {
+    page = reading.split_off_banner(pages[index])
+    expect page.alone == sheet.draw(Puzzle(problem.grade, problem.seed))
+    expect reading.prose(page.banner) == "Problem {index + 1} of {pages.size} Name"
+    expect reading.lines(page.banner).size == 1 and page.banner.lines().size == 3
+  }
+}
+
+test "a student has three inches for a name, just after the word" {
+  (_, pages) = reading.split_into_pages(sheets(Round(Lineup.parse("easy:1"), 7)))
+  above = reading.split_off_banner(pages[0]).banner
+  (word, (start, end)) = (reading.texts(above)[1].area(), reading.lines(above)[0])
+  expect 0 < start.x - (word.x + word.width) < 20 and 0 <= start.y - (word.y + word.height) < 5
+  expect end.y == start.y and start.x + 3 * 96 <= end.x <= 768
+}
+
+test "the style loads nothing, and runs nothing" {
+  expect style.text().count("<") == 2
+  expect not style.text().contains(each("url", "@import", "script"))
+}
