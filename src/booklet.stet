@@ -1,6 +1,8 @@
 // Gathers a round's pages into HTML files, which a browser prints with one page to a sheet of
 // paper.
 import markup
+import ./key
+import ./marking
 import ./round { Round }
 import ./sheet
 import ./svg { Point, banner }
@@ -46,4 +48,14 @@ pub fn sheets(round: Round) -> Text {
   }
 
   document("The Drilled and Painted Block ({round.caption()})", pages)
+}
+
+// The coach's file.
+pub fn keys(round: Round) -> Text {
+  var pages: List<Html> = [marking.page(round).draw()]
+  for index, problem in round.problems {
+    pages.push(key.page(problem).draw_below([problem_number(round, index)]))
+  }
+
+  document("Key to the Drilled and Painted Block ({round.caption()})", pages)
 }

@@ -39,3 +39,19 @@ test "the style loads nothing, and runs nothing" {
   expect style.text().count("<") == 2
   expect not style.text().contains(each("url", "@import", "script"))
 }
+
+test "the coach's file has the table, and then each problem's own key" (wish: Wish, seed: Seed) {
+  round = Round(wish.lineup(), seed)
+  (head, pages) = reading.split_into_pages(keys(round))
+  expect head == expected_head(
+    "Key to the Drilled and Painted Block (round {round.lineup.list()}, seed {seed})"
+  )
+
+  count = wish.easy + wish.medium + wish.hard
+  expect pages.size == 1 + count and pages[0] == marking.page(round).file()
+  for index, problem in round.problems {
+    page = reading.split_off_banner(pages[1 + index])
+    expect page.alone == key.draw(Puzzle(problem.grade, problem.seed))
+    expect reading.prose(page.banner) == "Problem {index + 1} of {count}"
+  }
+}

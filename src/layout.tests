@@ -151,3 +151,12 @@ test "every sheet of a full round can be printed and read" {
   expect pages.size == 30
   for page in pages { expect_problem_readable(page) }
 }
+
+test "so can its table, and every key" {
+  (_, pages) = reading.split_into_pages(booklet.keys(fullest_round()))
+  expect pages.size == 31
+  expect_apart_within(printable, reading.texts(pages[0]).map(text => text.area()))
+  expect_apart_within(printable, reading.rectangles(pages[0]).map(box => box.area))
+  expect_legible(pages[0])
+  for page in pages[1..] { expect_problem_readable(page) }
+}

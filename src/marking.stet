@@ -1,0 +1,75 @@
+// The first page of the coach's file: a table of a round's answers, to mark from.
+import markup
+import ./puzzle { Puzzle, asked_faces }
+import ./round { Round }
+import ./svg { Area, Font, Page, margin }
+
+// Thirty rows fit above the bottom margin.
+const top = 100
+const heading_height = 60
+const row_height = 28
+
+const heading_color = "#dfe3ea"
+const stripe_color = "#f2f4f7"
+
+const heading_font = Font { ..svg.small, weight: :bold }
+const problem_font = Font { size: 14 }
+const answer_font = Font { size: 15, weight: :bold }
+
+data Column { heading: List<Text>, width: Int, font: Font }
+
+fn columns() -> List<Column> {
+  var all: List<Column> = [
+    Column { heading: ["Problem"], width: 76, font: problem_font },
+    Column { heading: ["Grade"], width: 84, font: problem_font },
+    Column { heading: ["Seed"], width: 104, font: problem_font },
+    Column { heading: ["1. Small cubes", "that remain"], width: 114, font: answer_font },
+  ]
+
+  for index, faces in asked_faces {
+    painted = faces.with_noun("painted face", "painted faces")
+    heading: List<Text> = ["{index + 2}. Cubes", "with exactly", painted]
+    all.push(Column { heading, width: 114, font: answer_font })
+  }
+
+  all
+}
+
+fn heading_tile(area: Area, lines: [Text]) -> Html {
+  var parts: List<Html> = [svg.rectangle(area, heading_color)]
+  for index, line in lines {
+    down = 16 * index - 8 * (lines.size - 1)
+    parts.push(svg.label(area.center().moved(0, down), heading_font, line))
+  }
+
+  Html.join(parts)
+}
+
+fn entries(number: Int, problem: Puzzle) -> List<Text> {
+  names: List<Text> = ["{number}", problem.grade.name, "{problem.seed}"]
+  names + problem.answers().map(answer => "{answer}")
+}
+
+// Where a column crosses the band that starts at `y`.
+fn place(all: [Column], across: Int, y: Int, height: Int) -> Area {
+  x = margin + all[..across].sum(column => column.width)
+  Area { x, y, width: all[across].width, height }
+}
+
+pub fn page(round: Round) -> Page {
+  all = columns()
+  var content = List<Html>()
+  for across, column in all {
+    content.push(heading_tile(place(all, across, top, heading_height), column.heading))
+  }
+
+  for down, problem in round.problems {
+    y = top + heading_height + down * row_height
+    color = if down % 2 == 0 { "white" } else { stripe_color }
+    for across, entry in entries(down + 1, problem) {
+      content.push(svg.tile(place(all, across, y, row_height), color, all[across].font, entry))
+    }
+  }
+
+  Page { title: "Answers to the Round", caption: round.caption(), content }
+}
