@@ -3,5 +3,5 @@ stet 55 sha384:26ddffcae810c9e652173bd82c143449b901fbec22662ef3d37be99e9c436ea6b
 // All that this program may access. It lists the pages and not the current folder, since no link
 // may lead out of a listed folder, even one that --out names.
 limits src/main.stet
-  may edit args, block-*.svg
+  may edit args, block-*.svg, block-round-*.html
   only src/main may use files

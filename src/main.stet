@@ -1,65 +1,113 @@
-// The command line: makes one puzzle, and saves its sheet and its key, or prints one of them.
+// The command line: makes one puzzle or a round, and saves its sheet and its key, or prints.
 import cli
 import io
+import ./booklet
 import ./key
+import ./lineup { Lineup }
 import ./puzzle { Grade, Puzzle }
+import ./round { Round }
 import ./sheet
 
-// A seed that the program picks is short enough to copy from a printed page.
-const fresh_seeds = 1_000_000
+// A seed that the program picks is short enough to copy from a printed page, and suits a round.
+const fresh_seeds = round.max_seed + 1
+
+const bad_round_seed: LogLine = "with --round, --seed has to be a whole number from 0 to 999999"
 
 // The answers are plain text, which is printed but never saved.
 type Page = sheet | key | answers
 
+type Work = single(Puzzle) | round(Round)
+
 // Makes a counting puzzle about a drilled and painted block, and saves its sheet and key as SVG.
+// With --round, it makes a whole practice round, and saves its sheets and its keys as HTML:
+//     drilled-block --round easy:2,medium:3,hard:1 --seed 7
 data Options {
-  grade: Grade = :medium,  // how hard the puzzle is
-  seed: u64?,              // which puzzle to make; a new one if it's left out
-  out: cli.File?,          // the folder to save in; the current one if it's left out
-  print: Page?,            // print this, and save nothing
-} where out is none or print is none, "--print saves nothing, so it can't be used with --out"
+  grade: Grade?,   // how hard the puzzle is; medium if it's left out
+  round: Text?,    // GRADE:COUNT with commas; up to 30 problems, at most 20 of them easy
+  seed: u64?,      // which puzzle to make, or which round (0 to 999999); a new one if it's left out
+  out: cli.File?,  // the folder to save in; the current one if it's left out
+  print: Page?,    // print this, and save nothing
+}
+  where out is none or print is none, "--print saves nothing, so it can't be used with --out",
+    round is none or grade is none, "--round lists its own grades, so it can't be used with --grade"
 
 Options is cli.Cli {
-  grade as "-g --grade", seed as "-s --seed", out as "-o --out FOLDER", print as "-p --print"
+  grade as "-g --grade",
+  round as "-r --round LIST",
+  seed as "-s --seed",
+  out as "-o --out FOLDER",
+  print as "-p --print"
 }
 
-fn draw(page: Page, puzzle: Puzzle) -> Text {
-  match page {
-    :sheet => sheet.draw(puzzle)
-    :key => key.draw(puzzle)
-    :answers => puzzle.answer_line()
+// A seed that no u64 holds is refused before the other options are known, so this looks for
+// --round among the arguments. A value that starts with a dash can't be an argument of its own.
+fn read_options() -> Options {
+  cli.read<Options>("drilled-block") catch e {
+    has_round = Env.args().any(arg => arg.starts_with("--round") or arg.starts_with("-r"))
+    if has_round and e.name.unquoted() == "--seed" { fail refusal(bad_round_seed) }
+    fail e
   }
 }
 
-// A file's name has the grade and the seed, so one puzzle never replaces another.
-fn file_name(puzzle: Puzzle, page: Page) -> Text {
-  "block-{puzzle.grade.name}-{puzzle.seed}-{page.name}.svg"
+fn refusal(message: LogLine) -> cli.Error { cli.invalid("drilled-block", message) }
+
+fn make(options: Options) -> Work {
+  seed = options.seed else u64(Random.below(fresh_seeds))
+  list = options.round else return :single(Puzzle(options.grade else :medium, seed))
+  lineup = Lineup.parse(list) catch mistake { fail refusal("--round {mistake.message}") }
+  :round(Round(lineup, round.Seed.of(seed) else fail refusal(bad_round_seed)))
 }
 
-fn save(puzzle: Puzzle, folder: Path) {
+fn draw(page: Page, work: Work) -> Text {
+  match work {
+    :single(puzzle) => match page {
+      :sheet => sheet.draw(puzzle)
+      :key => key.draw(puzzle)
+      :answers => puzzle.answer_line()
+    }
+    :round(practice) => match page {
+      :sheet => booklet.sheets(practice)
+      :key => booklet.keys(practice)
+      :answers => practice.answer_lines()
+    }
+  }
+}
+
+// A file's name has the grade or the counts, and the seed, so it never replaces different work.
+fn file_name(work: Work, page: Page) -> Text {
+  match work {
+    :single(puzzle) => "block-{puzzle.grade.name}-{puzzle.seed}-{page.name}.svg"
+    :round(practice) => {
+      Lineup { easy, medium, hard } = practice.lineup
+      "block-round-e{easy}m{medium}h{hard}-{practice.seed}-{page.name}.html"
+    }
+  }
+}
+
+fn save(work: Work, folder: Path) {
   io.make_folders(folder)
 
   // The key goes first, so that a run that's cut short never leaves a sheet without its answers.
   pages = [Page.key, Page.sheet]
   for page in pages {
-    io.save("{folder}/{file_name(puzzle, page)}", draw(page, puzzle))
+    io.save("{folder}/{file_name(work, page)}", draw(page, work))
   }
 
   // Printing can fail, so it waits until both pages are safe.
-  io.write_stdout(pages.map(page => "saved {file_name(puzzle, page)}\n").join(""))
+  io.write_stdout(pages.map(page => "saved {file_name(work, page)}\n").join(""))
 }
 
-fn run(options: Options) {
-  puzzle = Puzzle(options.grade, options.seed else u64(Random.below(fresh_seeds)))
+fn deliver(work: Work, options: Options) {
   if options.print is some(page) {
-    io.write_stdout(draw(page, puzzle))
+    io.write_stdout(draw(page, work))
   } else {
-    save(puzzle, options.out?.path() else ".")
+    save(work, options.out?.path() else ".")
   }
 }
 
 fn main() -> u8 {
-  options = cli.read<Options>("drilled-block") catch e { return cli.report(e) }
-  run(options) catch e { return io.report(1, "drilled-block: {e}") }
+  options = read_options() catch e { return cli.report(e) }
+  work = make(options) catch e { return cli.report(e) }
+  deliver(work, options) catch e { return io.report(1, "drilled-block: {e}") }
   0
 }

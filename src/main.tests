@@ -157,3 +157,111 @@ test "a wrong option is refused" with scenarios {
     expect result.exit_code == 2 and result.stdout == "" and result.stderr != ""
   })
 }
+
+fn round_of(list: Str, seed: round.Seed) -> Round { Round(Lineup.parse(list), seed) }
+
+// round.tests has the exact text for each of these.
+test "it prints a round's answers" with scenarios {
+  (arguments, list, seed) = each(
+    ("--round easy:2,medium:3,hard:1 --seed 7 --print answers", "easy:2,medium:3,hard:1", 7),
+    ("-r hard:1,medium:3,easy:6 -s 610 -p answers", "easy:6,medium:3,hard:1", 610),
+    ("--round easy:20,hard:10 --seed 999999 --print answers", "easy:20,hard:10", 999_999),
+  )
+
+  with_tool(() => {
+    expect run_command(arguments) == CommandResult { stdout: round_of(list, seed).answer_lines() }
+  })
+}
+
+test "it prints either file of a round, and saves nothing" with scenarios {
+  practice = round_of("easy:1,medium:1", 7)
+  with_tool(() => {
+    expect run_command("-r easy:1,medium:1 -s 7 -p sheet")
+      == CommandResult { stdout: booklet.sheets(practice) }
+    expect run_command("-r medium:1,easy:1 -s 7 -p key")
+      == CommandResult { stdout: booklet.keys(practice) }
+    expect read_file("block-round-e1m1h0-7-key.html") is none
+  })
+}
+
+test "it saves both files of a round, with 0 for a grade that's left out" with scenarios {
+  practice = round_of("easy:12,hard:1", 0)
+  with_tool(() => {
+    expect run_command("--round hard:1,easy:12 --seed 0 --out club") == CommandResult {
+      stdout: "saved block-round-e12m0h1-0-key.html\nsaved block-round-e12m0h1-0-sheet.html\n",
+    }
+
+    expect read_file("club/block-round-e12m0h1-0-key.html") == booklet.keys(practice)
+    expect read_file("club/block-round-e12m0h1-0-sheet.html") == booklet.sheets(practice)
+  })
+}
+
+test "it picks a new seed for each round, and uses it for both files" with scenarios {
+  with_tool(() => {
+    seeds = List.filled_by(4, _ => {
+      output = run_command("-r medium:2").stdout
+      number = output.split('-').get(3)?.to_int() else panic("no seed in {output}")
+      seed = round.Seed.of(number) else panic("{number} isn't a round's seed")
+      practice = round_of("medium:2", seed)
+      expect read_file("block-round-e0m2h0-{seed}-key.html") == booklet.keys(practice)
+      expect read_file("block-round-e0m2h0-{seed}-sheet.html") == booklet.sheets(practice)
+      seed
+    })
+
+    expect Set.of(seeds).size == 4
+  })
+}
+
+test "whatever fails, a round's files are whole, and its sheets have their keys" with scenarios {
+  practice = round_of("easy:1", 3)
+  (whole_keys, whole_sheets) = (booklet.keys(practice), booklet.sheets(practice))
+  with_tool(() => {
+    result = simulate(() => run_command("-r easy:1 -s 3 -o club"))
+    power_loss()
+
+    saved_keys = read_file("club/block-round-e1m0h0-3-key.html")
+    saved_sheets = read_file("club/block-round-e1m0h0-3-sheet.html")
+    expect saved_keys is none or saved_keys == whole_keys
+    expect saved_sheets is none or (saved_sheets == whole_sheets and saved_keys == whole_keys)
+    expect saved_sheets is not none or (result.exit_code != 0 and result.stdout == "")
+  })
+}
+
+test "a round that can't be saved is reported" with scenarios {
+  name = "block-round-e1m0h0-3-{each("key", "sheet")}.html"
+  scenarios.run(main, autostart: false, files: [("{name}/in-the-way", "")], () => {
+    result = run_command("-r easy:1 -s 3")
+    expect result.exit_code == 1 and result.stdout == "" and result.stderr.contains(name)
+    expect read_file("block-round-e1m0h0-3-sheet.html") is none
+  })
+}
+
+test "a wrong round is refused with the reason, naming --round" with scenarios {
+  (arguments, reason) = each(
+    ("--round easy:21 --seed 7", "at most 20 easy"),
+    ("--round medium:2 --grade medium --seed 7", "--grade"),
+    ("--round medium:2 --seed 1000000", "0 to 999999"),
+    ("--round medium:2 --seed 18446744073709551615", "0 to 999999"),
+    ("--round medium:2 --seed 18446744073709551616", "0 to 999999"),
+    ("-s 18446744073709551616 -rmedium:2", "0 to 999999"),
+    ("-r medium:20,hard:11", "at most 30"),
+    ("-r medium:2,medium:2", "twice"),
+    ("-r medium:0", "from 1"),
+    ("-r expert:1", "easy, medium or hard"),
+    ("--round=", "GRADE:COUNT"),
+    ("-r", "needs a value"),
+  )
+
+  with_tool(() => {
+    result = run_command(arguments)
+    expect result.exit_code == 2 and result.stdout == ""
+    expect result.stderr.contains("--round") and result.stderr.contains(reason)
+  })
+}
+
+test "a puzzle's wrong seed isn't blamed on a round" with scenarios {
+  with_tool(() => {
+    expect run_command("--seed 18446744073709551616").stderr
+      == "drilled-block: --seed is out of range (see --help)\n"
+  })
+}
