@@ -3,6 +3,7 @@
 import markup
 import ./key
 import ./marking
+import ./puzzle { Puzzle }
 import ./round { Round }
 import ./sheet
 import ./svg { Point, banner }
@@ -42,6 +43,9 @@ fn name_line() -> Html {
 
 // The students' file.
 pub fn sheets(round: Round) -> Text {
+  claim key.page never called and marking.page never called
+  claim Puzzle.answers never called
+
   var pages = List<Html>()
   for index, problem in round.problems {
     pages.push(sheet.page(problem).draw_below([problem_number(round, index), name_line()]))

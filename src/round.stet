@@ -13,9 +13,51 @@ pub type Round {
   pub readonly seed: Seed,
   pub readonly problems: List<Puzzle>,
 }
+  claim have_different_answers(@problems)
+  claim follows_the_lineup(@problems, @lineup)
+  // Each problem is the puzzle that its grade and seed give alone.
+  claim every problem in @problems { problem == Puzzle(problem.grade, problem.seed) }
+  claim take_the_first_new_answers(@problems, 1000 * @seed)
+
+spec fn have_different_answers(problems: [Puzzle]) -> Bool {
+  every later in 0..problems.size {
+    every earlier in 0..later { problems[earlier].answers() != problems[later].answers() }
+  }
+}
+
+// From `first_seed` on, a puzzle is only passed over if an earlier problem has its answers.
+spec fn take_the_first_new_answers(problems: [Puzzle], first_seed: Int) -> Bool {
+  every at, problem in problems {
+    first_seed <= problem.seed
+      and has_answers_of(problems, at, problem.grade, first_seed, problem.seed)
+  }
+}
+
+// Whether the first `count` problems have the answers of each of a grade's puzzles in `from..to`.
+spec fn has_answers_of(problems: [Puzzle], count: Int, grade: Grade, from: Int, to: Int) -> Bool {
+  every seed: u64 {
+    if from <= seed < to {
+      any at, problem in problems {
+        at < count and problem.answers() == Puzzle(grade, seed).answers()
+      }
+    }
+  }
+}
+
+// There are as many of each grade as were asked for: the easy ones, then medium, then hard.
+spec fn follows_the_lineup(problems: [Puzzle], lineup: Lineup) -> Bool {
+  problems.size == lineup.easy + lineup.medium + lineup.hard
+    and every at, problem in problems { problem.grade == grade_at(lineup, at) }
+}
+
+spec fn grade_at(lineup: Lineup, at: Int) -> Grade {
+  if at < lineup.easy { :easy } else if at < lineup.easy + lineup.medium { :medium } else { :hard }
+}
 
 // A change to the choice, or to its order, would make a key no longer match a printed round.
 pub fn Round.new(lineup: Lineup, seed: Seed) -> Round uses nothing {
+  claim result.lineup == lineup and result.seed == seed
+
   var problems = List<Puzzle>()
   for grade in Grade.all {
     add_problems(edit problems, grade, lineup.count(grade), u64(seed * seed_spacing))
@@ -26,9 +68,18 @@ pub fn Round.new(lineup: Lineup, seed: Seed) -> Round uses nothing {
 
 // Goes through a grade's puzzles from `first_seed`, and adds those whose answers are new.
 fn add_problems(edit problems: List<Puzzle>, grade: Grade, count: Int, first_seed: u64) {
+  require count >= 0
+  proved require have_different_answers(problems), take_the_first_new_answers(problems, first_seed)
+  claim have_different_answers(problems) and take_the_first_new_answers(problems, first_seed)
+
   wanted = problems.size + count
   var seed = first_seed
   while problems.size < wanted {
+    invariant have_different_answers(problems)
+    invariant take_the_first_new_answers(problems, first_seed)
+    invariant first_seed <= seed
+      and has_answers_of(problems, problems.size, grade, first_seed, seed)
+
     puzzle = Puzzle(grade, seed)
     answers = puzzle.answers()
     if not problems.any(earlier => earlier.answers() == answers) { problems.push(puzzle) }
