@@ -13,6 +13,7 @@ Each puzzle is two SVG pages, US Letter, which a browser can show and print:
     ./drilled-block                                    # a new medium puzzle, saved here
     ./drilled-block --grade hard --seed 4 --out club   # club/block-hard-4-sheet.svg and -key.svg
     ./drilled-block --grade hard --seed 4 --print key > key.svg
+    ./drilled-block --grade hard --seed 4 --print answers   # hard, seed 4: 301 112 96 38
 
 Both pages show their grade and seed, and those two always give the same puzzle again.
 
@@ -23,6 +24,26 @@ Both pages show their grade and seed, and those two always give the same puzzle 
 | hard | 6 or 7 | 6 to 8 | 4 to 6, of which 1 or 2 are shared by three |
 
 It exits with 2 for a wrong option, and with 1 if it can't save or print a page. If it saves both pages but can't print their names, it exits with 1 too, and the pages stay.
+
+## A practice round
+
+    ./drilled-block --round easy:2,medium:3,hard:1 --seed 7
+
+This saves two HTML files, which a browser prints on US Letter with one problem to a page:
+- **`block-round-e2m3h1-7-sheet.html`** is for the students. It has each problem's sheet, with its number and a line for a name.
+- **`block-round-e2m3h1-7-key.html`** is for the coach. It has a page with a table of all the answers, to mark from, and then each problem's key.
+
+`--round`, or `-r`, lists GRADE:COUNT with commas and no spaces, in any order, with each grade once at most. A round has up to 30 problems, of which at most 20 are easy, and no two have the same four answers. Its seed is from 0 to 999999, and is picked for you if you leave it out. The same counts and seed always give the same round. Each problem shows its own grade and seed, which make that puzzle alone.
+
+`--out`, `--print` and the exit codes work as for one puzzle, but `--grade` can't be used with `--round`.
+
+    ./drilled-block --round easy:1,hard:1 --seed 7 --print answers
+
+prints the answers in the order of the questions, and saves nothing:
+
+    round easy:1,hard:1, seed 7
+    1. easy, seed 7000: 105 19 59 25
+    2. hard, seed 7000: 185 62 79 24
 
 ## How sure you can be
 
@@ -35,13 +56,20 @@ It exits with 2 for a wrong option, and with 1 if it can't save or print a page.
 
 **Proved,** for every puzzle: it has the grade and seed that it was made from, that grade's number of cubes along an edge and of tunnels, and a tunnel from each of the three faces. Making it reads no clock, file or fresh random number.
 
+**Proved,** for every round:
+- No two problems have the same four answers.
+- It has as many problems of each grade as its counts say, easiest first, and each is the puzzle that its grade and seed give alone.
+- Each problem is the first puzzle of its grade, from seed 1000 × the round's seed, whose answers no earlier problem has. Choosing reads no clock, file or fresh random number. That it soon finds enough is only tested.
+- The code that makes the students' file never calls the code that lists a puzzle's answers, draws a key or draws the coach's table. What the file holds is only tested.
+
 **Checked on every run,** with a proof that a puzzle can't be made without passing: the block is in one piece, its crossings are as in the table, so that tunnels intersect above the easy grade and never in it, and no question has 0 for its answer. The program draws blocks at random until one passes. That it soon finds one is only tested.
 
-The proofs stop at the block and its numbers. They say nothing about drawing those, putting them into words or saving them.
+The proofs stop at the blocks, their numbers and the choice of a round. They don't show that those are drawn, put into words or saved correctly.
 
 **Only tested:**
 - The pictures. Tests read the SVG of each whole page, and check that a square is dark just where a tunnel opens, that the edges are numbered the right way, and that only the key letters the openings. One solves a saved sheet from its picture alone, and compares the saved key's answers.
 - The rest of the pages. Tests compare the key's answers, subtraction, crossings and totals, and what every square of every layer says and whether it's red, with a separate model, which drills a stack of cubes and lets paint flow in. They check that the sheet's layers are blank.
 - That the pages are well-formed XML (by a script that needs Python 3), keep within the margins, and have no words that overlap or can't be seen. The viewer chooses the font, so the tests allow for the letter widths of Arial and of the wider DejaVu Sans. A font that's wider still may not fit.
-- That a seed keeps its block from one release to the next, for about 360 seeds of each grade.
-- The options, and saving, including through links and with a full or closed output. With simulated crashes, power cuts and disk faults, no page is left half written, and no sheet without its key.
+- A round's files. Tests check that each sheet and key is the very one that its puzzle has alone, that the students' file holds nothing more than those sheets with their numbers and name lines, and that the table has the model's answers. A script prints rounds of up to 30 problems with Chromium, if it's there, and counts the pages. No other browser is tried.
+- That a seed keeps its block from one release to the next, for about 360 seeds of each grade, and its exact pages, for ten.
+- The options, a round's list, the answers as text, and saving, including through links and with a full or closed output. With simulated crashes, power cuts and disk faults, no page is left half written, and no sheet without its key.
