@@ -1,7 +1,7 @@
 # Notes
 
 ## Open questions about the spec
-None.
+- Should a coach be able to swap in a puzzle that has the same four answers as another problem of the round? The ticket for `--swap` allows any seed, but rule 8 forbids it, and a swap may change no other problem. So for now that swap is refused. In a round with 20 easy problems, which has every set of easy answers, an easy problem can then only be swapped for one with its own answers.
 
 ## Rules that must always hold
 1. Every tunnel goes straight and all the way through, and no other cube is missing.
@@ -11,9 +11,10 @@ None.
 5. Above the easiest grade, at least two tunnels intersect.
 6. The key draws every layer, names every cube that simple subtraction counts more than once, and its corrected subtraction gives the number of cubes that remain.
 7. A key belongs to its sheet: the same grade and seed always give the same block.
-8. No two problems in a round have the same four answers.
-9. The same counts and seed always give the same round. Each problem is the puzzle that its grade and seed give alone, on its sheet, on its key, in the table and in the text.
+8. No two problems in a round have the same four answers, even after a swap.
+9. The same counts, seed and swap, if there is one, always give the same round. Each problem, even one that's swapped in, is the puzzle that its grade and seed give alone, on its sheet, on its key, in the table and in the text.
 10. The students' file holds no answers and no part of a key, even unseen.
+11. A swap changes no other problem, and no problem's number or grade.
 
 ## Other rules
 - The big block is always a cube, and a tunnel is always one small cube wide.
@@ -33,3 +34,7 @@ None.
 - A count in `--round` is written in digits, with no sign. Leading zeros are allowed. If `--round` is given twice, the last one counts, as with any option.
 - A round's files are HTML, each complete in itself, with no scripts. Printed on US Letter, each sheet, each key and the table to mark from take exactly one page.
 - In a round, each sheet and key is drawn about 4% smaller than alone, to make room above it for "Problem 2 of 6". Every sheet has its own line for the student's name there.
+- A swap is made after the round is chosen, so a puzzle that was passed over for the old problem's answers stays out. The new puzzle may have the old one's answers, or its very seed, and the round still shows the swap.
+- `--swap` is PROBLEM:SEED in digits, with no sign or spaces. Leading zeros are allowed, and never shown. If it's given twice, the last one counts.
+- Wherever a round's list and seed are shown, its swap follows them: in the text, above the table, and in both files' titles and names.
+- If a swap's seed has more than ten digits, the table's page makes room for it, with a wider Seed column, and smaller type for the seeds and the caption.
