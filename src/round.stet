@@ -1,6 +1,7 @@
 // Chooses the problems of a practice round.
 import ./lineup { Lineup }
 import ./puzzle { Grade, Puzzle }
+import ./swap { Swap }
 
 pub const max_seed = 999_999
 pub type Seed = Int where 0 <= it <= max_seed
@@ -11,13 +12,15 @@ const seed_spacing = 1000
 pub type Round {
   pub readonly lineup: Lineup,
   pub readonly seed: Seed,
+  pub readonly swap: Swap?,
   pub readonly problems: List<Puzzle>,
 }
   claim have_different_answers(@problems)
   claim follows_the_lineup(@problems, @lineup)
   // Each problem is the puzzle that its grade and seed give alone.
   claim every problem in @problems { problem == Puzzle(problem.grade, problem.seed) }
-  claim take_the_first_new_answers(@problems, 1000 * @seed)
+  // A round with a swap is one of these but for one problem, as `Round.swapped` claims.
+  claim if @swap is none { take_the_first_new_answers(@problems, 1000 * @seed) }
 
 spec fn have_different_answers(problems: [Puzzle]) -> Bool {
   every later in 0..problems.size {
@@ -56,14 +59,14 @@ spec fn grade_at(lineup: Lineup, at: Int) -> Grade {
 
 // A change to the choice, or to its order, would make a key no longer match a printed round.
 pub fn Round.new(lineup: Lineup, seed: Seed) -> Round uses nothing {
-  claim result.lineup == lineup and result.seed == seed
+  claim result.lineup == lineup and result.seed == seed and result.swap is none
 
   var problems = List<Puzzle>()
   for grade in Grade.all {
     add_problems(edit problems, grade, lineup.count(grade), u64(seed * seed_spacing))
   }
 
-  Round { lineup, seed, problems }
+  Round { lineup, seed, swap: none, problems }
 }
 
 // Goes through a grade's puzzles from `first_seed`, and adds those whose answers are new.
@@ -87,8 +90,37 @@ fn add_problems(edit problems: List<Puzzle>, grade: Grade, count: Int, first_see
   }
 }
 
+// Why a swap can't be made. Problems count from 1.
+pub type Refusal = no_such_problem(last: Int) | same_answers(other: Int)
+
+pub fn Refusal.message(self) -> LogLine {
+  match self {
+    :no_such_problem(last) => "has a problem that isn't from 1 to {last}, the round's last"
+    :same_answers(other) => "would repeat the four answers of problem {other}, so try another seed"
+  }
+}
+
+// The round that the counts and the seed give, with one problem replaced.
+pub fn Round.swapped(lineup: Lineup, seed: Seed, swap: Swap) -> Round uses nothing {
+  var problems = Round(lineup, seed).problems
+  if not (1 <= swap.problem <= problems.size) { fail Refusal.no_such_problem(problems.size) }
+
+  place = swap.problem - 1
+  puzzle = Puzzle(problems[place].grade, swap.seed)
+  answers = puzzle.answers()
+  for at, other in problems {
+    if at != place and other.answers() == answers { fail Refusal.same_answers(at + 1) }
+  }
+
+  problems[place] = puzzle
+  Round { lineup, seed, swap, problems }
+}
+
 // All that it takes to make the round again.
-pub fn Round.caption(self) -> Text { "round {@lineup.list()}, seed {@seed}" }
+pub fn Round.caption(self) -> Text {
+  swapped = if @swap is some(swap) { ", swap {swap.problem}:{swap.seed}" } else { "" }
+  "round {@lineup.list()}, seed {@seed}{swapped}"
+}
 
 pub fn Round.answer_lines(self) -> Text {
   var lines = "{@caption()}\n"

@@ -16,7 +16,7 @@ test "the problems are numbered from the easiest grade up" {
     """
 }
 
-test "a medium puzzle is passed over for an easy problem's answers" {
+test "a medium puzzle is passed over for an earlier problem's answers" {
   expect answers_for("hard:1,medium:3,easy:6", 610) == """
     round easy:6,medium:3,hard:1, seed 610
     1. easy, seed 610000: 105 25 48 29
@@ -102,4 +102,94 @@ test "the fullest rounds are found, and no two problems have the same answers" {
   problems = Round(lineup, each(0, 1, 999_999)).problems
   expect problems.size == 30
   expect Set.of(problems.map(problem => Model.of(problem.block).answers())).size == 30
+}
+
+fn swapped_answers(list: Str, seed: Seed, swap: Str) -> Text {
+  Round.swapped(Lineup.parse(list), seed, Swap.parse(swap)).answer_lines()
+}
+
+test "a swap replaces one problem, and follows the round's list and seed" {
+  expect swapped_answers("easy:2,medium:3,hard:1", 7, "6:4") == """
+    round easy:2,medium:3,hard:1, seed 7, swap 6:4
+    1. easy, seed 7000: 105 19 59 25
+    2. easy, seed 7001: 110 31 56 19
+    3. medium, seed 7000: 107 26 54 24
+    4. medium, seed 7001: 187 67 80 27
+    5. medium, seed 7002: 107 29 49 25
+    6. hard, seed 4: 301 112 96 38
+
+    """
+}
+
+test "a swap may have the largest seed" {
+  expect swapped_answers("hard:1,medium:3,easy:6", 610, "7:18446744073709551615") == """
+    round easy:6,medium:3,hard:1, seed 610, swap 7:18446744073709551615
+    1. easy, seed 610000: 105 25 48 29
+    2. easy, seed 610001: 105 17 59 27
+    3. easy, seed 610002: 105 22 53 28
+    4. easy, seed 610003: 105 21 59 25
+    5. easy, seed 610004: 105 21 57 25
+    6. easy, seed 610005: 105 18 62 24
+    7. medium, seed 18446744073709551615: 108 30 43 24
+    8. medium, seed 610002: 194 74 78 20
+    9. medium, seed 610003: 106 26 50 28
+    10. hard, seed 610000: 293 110 125 30
+
+    """
+}
+
+test "a swap's leading zeros aren't shown" {
+  expect swapped_answers("easy:1,hard:1", 7, "01:000") == """
+    round easy:1,hard:1, seed 7, swap 1:0
+    1. easy, seed 0: 105 19 61 25
+    2. hard, seed 7000: 185 62 79 24
+
+    """
+}
+
+test "a problem can be swapped for itself" (wish: Wish, seed: Seed) {
+  problems = Round(wish.lineup(), seed).problems
+  for index, problem in problems {
+    swap = Swap { problem: index + 1, seed: problem.seed }
+    expect Round.swapped(wish.lineup(), seed, swap).problems == problems
+  }
+}
+
+test "a swap has to name one of the round's problems" {
+  swap = "{each(0, 7, 31, Int.max_value())}:4"
+  expect swapped_answers("easy:2,medium:3,hard:1", 7, swap) fails :no_such_problem(6)
+}
+
+test "a swap can't repeat an earlier or a later problem" {
+  expect swapped_answers("hard:3", 7, "2:7000") fails :same_answers(1)
+  expect swapped_answers("hard:3", 7, "2:7002") fails :same_answers(3)
+}
+
+test "a puzzle that was passed over can only replace the problem that has its answers" {
+  expect swapped_answers("easy:6,medium:3", 610, "8:610001") fails :same_answers(7)
+  expect swapped_answers("easy:6,medium:3", 610, "7:610001")
+    .contains("\n7. medium, seed 610001: 106 25 58 21\n")
+}
+
+test "with every set of easy answers in the round, a swap has to keep its problem's" {
+  expect swapped_answers("easy:20", 999_999, "4:0").contains("\n4. easy, seed 0: 105 19 61 25\n")
+  expect swapped_answers("easy:20", 999_999, "5:0") fails :same_answers(4)
+}
+
+test "a swap is made or refused just as a coach would by hand" (
+  wish: Wish,
+  seed: Seed,
+  new_seed: u64,
+) {
+  lineup = wish.lineup()
+  chosen = choose_slowly(lineup, seed)
+  for index, problem in chosen {
+    wanted = chosen[..index] + [Puzzle(problem.grade, new_seed)] + chosen[index + 1..]
+    swap = Swap { problem: index + 1, seed: new_seed }
+    if Set.of(wanted.map(puzzle => Model.of(puzzle.block).answers())).size == wanted.size {
+      expect Round.swapped(lineup, seed, swap).problems == wanted
+    } else {
+      expect Round.swapped(lineup, seed, swap) fails :same_answers(_)
+    }
+  }
 }
