@@ -3,11 +3,13 @@ import crc
 import ./booklet
 import ./key
 import ./lineup { Lineup }
+import ./marking
 import ./puzzle { Grade, Puzzle }
 import ./reading
 import ./round { Round }
 import ./sheet
 import ./svg { Area }
+import ./swap { Swap }
 
 // US Letter at 96 units to the inch, less half an inch all round.
 const printable = Area { x: 48, y: 48, width: 720, height: 960 }
@@ -144,6 +146,12 @@ fn expect_problem_readable(file: Str) {
   expect_readable(page.alone)
 }
 
+fn expect_table_readable(file: Str) {
+  expect_apart_within(printable, reading.texts(file).map(text => text.area()))
+  expect_apart_within(printable, reading.rectangles(file).map(box => box.area))
+  expect_legible(file)
+}
+
 fn fullest_round() -> Round { Round(Lineup.parse("easy:10,medium:10,hard:10"), 999_999) }
 
 test "every sheet of a full round can be printed and read" {
@@ -155,8 +163,19 @@ test "every sheet of a full round can be printed and read" {
 test "so can its table, and every key" {
   (_, pages) = reading.split_into_pages(booklet.keys(fullest_round()))
   expect pages.size == 31
-  expect_apart_within(printable, reading.texts(pages[0]).map(text => text.area()))
-  expect_apart_within(printable, reading.rectangles(pages[0]).map(box => box.area))
-  expect_legible(pages[0])
+  expect_table_readable(pages[0])
   for page in pages[1..] { expect_problem_readable(page) }
+}
+
+fn fullest_round_with(swap: Swap) -> Round { Round.swapped(fullest_round().lineup, 999_999, swap) }
+
+test "the table and its caption have room for a swap's seed, however many digits it has" {
+  seed = u64(10).pow(each(0..20))
+  expect_table_readable(marking.page(fullest_round_with(Swap { problem: 30, seed })).file())
+}
+
+test "a problem that's swapped in has room for the longest caption, on its sheet and its key" {
+  round = fullest_round_with(Swap { problem: 20, seed: u64.max_value() })
+  expect_problem_readable(reading.split_into_pages(booklet.sheets(round)).1[19])
+  expect_problem_readable(reading.split_into_pages(booklet.keys(round)).1[20])
 }

@@ -18,18 +18,44 @@ const answer_font = Font { size: 15, weight: :bold }
 
 data Column { heading: List<Text>, width: Int, font: Font }
 
-fn columns() -> List<Column> {
+// The widths of the columns, and the sizes of the type that a seed is shown in.
+data Layout { problem: Int, grade: Int, seed: Int, answer: Int, seed_size: Int, caption_size: Int }
+
+const usual = Layout {
+  problem: 76,
+  grade: 84,
+  seed: 104,
+  answer: 114,
+  seed_size: 14,
+  caption_size: 12,
+}
+
+const for_long_seed = Layout {
+  problem: 64,
+  grade: 64,
+  seed: 160,
+  answer: 108,
+  seed_size: 12,
+  caption_size: 10,
+}
+
+// The usual layout has room for ten digits, but a swap's seed may have twenty.
+fn layout_for(round: Round) -> Layout {
+  if round.problems.any(problem => "{problem.seed}".size > 10) { for_long_seed } else { usual }
+}
+
+fn columns(layout: Layout) -> List<Column> {
   var all: List<Column> = [
-    Column { heading: ["Problem"], width: 76, font: problem_font },
-    Column { heading: ["Grade"], width: 84, font: problem_font },
-    Column { heading: ["Seed"], width: 104, font: problem_font },
-    Column { heading: ["1. Small cubes", "that remain"], width: 114, font: answer_font },
+    Column { heading: ["Problem"], width: layout.problem, font: problem_font },
+    Column { heading: ["Grade"], width: layout.grade, font: problem_font },
+    Column { heading: ["Seed"], width: layout.seed, font: Font { size: layout.seed_size } },
+    Column { heading: ["1. Small cubes", "that remain"], width: layout.answer, font: answer_font },
   ]
 
   for index, faces in asked_faces {
     painted = faces.with_noun("painted face", "painted faces")
     heading: List<Text> = ["{index + 2}. Cubes", "with exactly", painted]
-    all.push(Column { heading, width: 114, font: answer_font })
+    all.push(Column { heading, width: layout.answer, font: answer_font })
   }
 
   all
@@ -57,7 +83,8 @@ fn place(all: [Column], across: Int, y: Int, height: Int) -> Area {
 }
 
 pub fn page(round: Round) -> Page {
-  all = columns()
+  layout = layout_for(round)
+  all = columns(layout)
   var content = List<Html>()
   for across, column in all {
     content.push(heading_tile(place(all, across, top, heading_height), column.heading))
@@ -71,5 +98,10 @@ pub fn page(round: Round) -> Page {
     }
   }
 
-  Page { title: "Answers to the Round", caption: round.caption(), content }
+  Page {
+    title: "Answers to the Round",
+    caption: round.caption(),
+    content,
+    caption_size: layout.caption_size,
+  }
 }

@@ -3,6 +3,7 @@ import ./lineup { Lineup }
 import ./model { Model }
 import ./reading
 import ./round { Seed }
+import ./swap { Swap }
 
 // The words in each box, across and then down, by where they are on the page.
 fn read_table(round: Round) -> List<List<Text>> {
@@ -37,4 +38,17 @@ test "each row has the model's answers for the grade and seed that it names" (
     expect rows[index][..3].join(" ") == "{index + 1} {problem.grade.name} {problem.seed}"
     expect rows[index][3..] == answers.map(answer => "{answer}")
   }
+}
+
+test "a swap shows in the caption and in its problem's row, with the whole of its seed" {
+  (seed, answers) = each((u64(7001), "187 | 67 | 80 | 27"), (u64.max_value(), "108 | 30 | 43 | 24"))
+  round = Round.swapped(Lineup.parse("easy:1,medium:1,hard:1"), 7, Swap { problem: 2, seed })
+  expect reading.texts(page(round).file())
+    .any(text => text.words == "round easy:1,medium:1,hard:1, seed 7, swap 2:{seed}")
+  expect read_table(round)[0] == read_table(Round(round.lineup, 7))[0]
+  expect read_table(round)[1..].map(row => row.join(" | ")) == [
+    "1 | easy | 7000 | 105 | 19 | 59 | 25",
+    "2 | medium | {seed} | {answers}",
+    "3 | hard | 7000 | 185 | 62 | 79 | 24",
+  ]
 }

@@ -73,13 +73,13 @@ pub fn fitted(area: Area, view: Area, drawing: [Html]) -> Html {
 }
 
 // A page has a title at its top left and a caption at its top right.
-pub data Page { title: Text, caption: Text, content: List<Html> }
+pub data Page { title: Text, caption: Text, content: List<Html>, caption_size: Int = small.size }
 
 fn Page.drawing(self) -> Html {
   right = page_width - margin
   header = [
     text(margin, 68, Font { size: 21, weight: :bold }, @title),
-    text(right, 68, Font { ..small, color: faint_ink, anchor: :end }, @caption),
+    text(right, 68, Font { size: @caption_size, color: faint_ink, anchor: :end }, @caption),
     line(Point { x: margin, y: 80 }, Point { x: right, y: 80 }, ink, 2),
   ]
 
