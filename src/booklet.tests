@@ -1,9 +1,10 @@
 import crc
 import ./examples { Wish }
 import ./lineup { Lineup }
-import ./puzzle { Puzzle }
+import ./puzzle { Grade, Puzzle }
 import ./reading
 import ./round { Seed }
+import ./swap { Swap }
 
 fn expected_head(title: Str) -> Text {
   "<!doctype html>\n<html lang='en'>\n<head>\n<meta charset='utf-8'>\n<title>{title}</title>\n"
@@ -66,4 +67,30 @@ test "a round with no swap stays exactly as it is" {
 
   round = Round(Lineup.parse(list), seed)
   expect crc.crc32(0, sheets(round)) == checksums.0 and crc.crc32(0, keys(round)) == checksums.1
+}
+
+test "a swap changes the files' titles, the table and its own problem's pages, and nothing else" {
+  (number, grade) = each((1, Grade.easy), (2, Grade.medium), (3, Grade.hard))
+  lineup = Lineup.parse("easy:1,medium:1,hard:1")
+  round = Round.swapped(lineup, 7, Swap { problem: number, seed: 4 })
+  caption = "round easy:1,medium:1,hard:1, seed 7, swap {number}:4"
+
+  (sheet_head, new_sheets) = reading.split_into_pages(sheets(round))
+  (key_head, new_keys) = reading.split_into_pages(keys(round))
+  expect sheet_head == expected_head("The Drilled and Painted Block ({caption})")
+  expect key_head == expected_head("Key to the Drilled and Painted Block ({caption})")
+  expect new_keys[0] == marking.page(round).file()
+
+  (_, old_sheets) = reading.split_into_pages(sheets(Round(lineup, 7)))
+  (_, old_keys) = reading.split_into_pages(keys(Round(lineup, 7)))
+  expect_one_replaced(old_sheets, new_sheets, number, sheet.draw(Puzzle(grade, 4)))
+  expect_one_replaced(old_keys[1..], new_keys[1..], number, key.draw(Puzzle(grade, 4)))
+}
+
+// The page with this number shows `alone` below the banner that it had, and the rest are the same.
+fn expect_one_replaced(before: [Text], after: [Text], number: Int, alone: Str) {
+  at = number - 1
+  expect after[..at] == before[..at] and after[at + 1..] == before[at + 1..]
+  page = reading.split_off_banner(after[at])
+  expect page.alone == alone and page.banner == reading.split_off_banner(before[at]).banner
 }

@@ -265,3 +265,72 @@ test "a puzzle's wrong seed isn't blamed on a round" with scenarios {
       == "drilled-block: --seed is out of range (see --help)\n"
   })
 }
+
+fn swapped_round(list: Str, seed: round.Seed, request: Str) -> Round {
+  Round.swapped(Lineup.parse(list), seed, Swap.parse(request))
+}
+
+// round.tests has the exact text for each of these.
+test "it prints the answers of a round with a swap" with scenarios {
+  (list, seed, request) = each(
+    ("easy:2,medium:3,hard:1", 7, "6:4"),
+    ("hard:1,medium:3,easy:6", 610, "7:18446744073709551615"),
+    ("easy:1,hard:1", 7, "01:000"),
+  )
+
+  with_tool(() => {
+    expect run_command("--round {list} --seed {seed} --swap {request} --print answers")
+      == CommandResult { stdout: swapped_round(list, seed, request).answer_lines() }
+  })
+}
+
+test "only the last swap counts, even if an earlier one couldn't be made" with scenarios {
+  earlier = each("1:0", "2:5", "3:4", "nonsense")
+  with_tool(() => {
+    expect run_command("-r easy:1,hard:1 -s 7 --swap {earlier} --swap=2:4 -p answers").stdout == """
+      round easy:1,hard:1, seed 7, swap 2:4
+      1. easy, seed 7000: 105 19 59 25
+      2. hard, seed 4: 301 112 96 38
+
+      """
+  })
+}
+
+test "a round with a swap is saved beside the round that it came from" with scenarios {
+  request = each("2:4", "02:004")
+  (first, second) = (round_of("easy:1,hard:1", 7), swapped_round("easy:1,hard:1", 7, "2:4"))
+  with_tool(() => {
+    expect run_command("--round easy:1,hard:1 --seed 7 --out club").exit_code == 0
+    expect run_command("--round easy:1,hard:1 --seed 7 --swap {request} --out club")
+      == CommandResult {
+        stdout: "saved block-round-e1m0h1-7-p2s4-key.html\nsaved block-round-e1m0h1-7-p2s4-sheet.html\n",
+      }
+
+    expect read_file("club/block-round-e1m0h1-7-p2s4-key.html") == booklet.keys(second)
+    expect read_file("club/block-round-e1m0h1-7-p2s4-sheet.html") == booklet.sheets(second)
+    expect read_file("club/block-round-e1m0h1-7-key.html") == booklet.keys(first)
+    expect read_file("club/block-round-e1m0h1-7-sheet.html") == booklet.sheets(first)
+  })
+}
+
+test "a swap that can't be made is refused with the reason, naming --swap" with scenarios {
+  (arguments, reason) = each(
+    ("--round easy:2,medium:3,hard:1 --seed 7 --swap 7:4", "from 1 to 6"),
+    ("--round hard:2 --seed 7 --swap 0:4", "from 1 to 2"),
+    ("--round hard:2 --seed 7 --swap -1:4", "problem that isn't a whole number"),
+    ("--round hard:2 --seed 7 --swap 1:18446744073709551616", "0 to 18446744073709551615"),
+    ("--round hard:2 --seed 7 --swap 1:7001", "answers of problem 2"),
+    ("--round hard:2 --seed 7 --swap 4", "PROBLEM:SEED"),
+    ("--round hard:2 --seed 7 --swap=", "PROBLEM:SEED"),
+    ("--round hard:2 --seed 7 --swap", "needs a value"),
+    ("--round hard:2 --swap 1:4", "both --round and --seed"),
+    ("--grade hard --seed 7 --swap 1:4", "both --round and --seed"),
+    ("--swap 1:4", "both --round and --seed"),
+  )
+
+  with_tool(() => {
+    result = run_command(arguments)
+    expect result.exit_code == 2 and result.stdout == ""
+    expect result.stderr.contains("--swap") and result.stderr.contains(reason)
+  })
+}

@@ -24,14 +24,15 @@ def paper_sizes(html):
     return re.findall(rb"/MediaBox \[0 0 (\S+) (\S+)\]", Path("round.pdf").read_bytes())
 
 
-for lineup, problems, margin in [
+for request, problems, margin in [
     ("easy:10,medium:10,hard:10", 30, b"0"),
+    ("easy:10,medium:10,hard:10 --swap 20:18446744073709551615", 30, b"0"),
     ("hard:1", 1, b"0"),
     # Some browsers and printers add margins of their own.
     ("easy:1,hard:2", 3, b"1in 0.25in"),
 ]:
     for page, count in [("sheet", problems), ("key", 1 + problems)]:
-        options = ["--round", lineup, "--seed", "999999", "--print", page]
+        options = ["--round", *request.split(), "--seed", "999999", "--print", page]
         html = subprocess.check_output([os.environ["PROGRAM"], *options])
         assert html.count(b"size: letter; margin: 0") == 1
         sizes = paper_sizes(html.replace(b"letter; margin: 0", b"letter; margin: " + margin))

@@ -4,6 +4,7 @@ set -eu
 
 "$PROGRAM" --help | grep -q usage
 "$PROGRAM" --help | grep -qF -e "--round easy:2,medium:3,hard:1"
+"$PROGRAM" --help | grep -qF -e "--swap 6:4"
 
 # Pages that are made one at a time are the same as those that are saved together.
 largest=18446744073709551615
@@ -26,8 +27,16 @@ for page in sheet key; do
   "$PROGRAM" --round hard:30 --seed 999999 --print $page | cmp - block-round-e0m0h30-999999-$page.html
 done
 
+# So is the largest swap.
+swapped="--round hard:30 --seed 999999 --swap 30:$largest"
+"$PROGRAM" $swapped > /dev/null
+for page in sheet key; do
+  "$PROGRAM" $swapped --print $page | cmp - block-round-e0m0h30-999999-p30s$largest-$page.html
+done
+
 # A round that's refused saves nothing, and makes no folder.
-for options in "-r easy:21" "-r easy:1 -g easy" "-r easy:1 -s 1000000"; do
+for options in "-r easy:21" "-r easy:1 -g easy" "-r easy:1 -s 1000000" \
+  "-r easy:1 --swap 1:4" "-r easy:1 -s 7 --swap 2:4" "-r easy:2 -s 7 --swap 2:7000"; do
   status=0
   "$PROGRAM" $options --out refused 2> /dev/null || status=$?
   test $status -eq 2
