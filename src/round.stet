@@ -100,8 +100,32 @@ pub fn Refusal.message(self) -> LogLine {
   }
 }
 
+// The round has that problem, and none of the others has the new puzzle's answers.
+spec fn can_swap(problems: [Puzzle], swap: Swap) -> Bool {
+  1 <= swap.problem <= problems.size and every at, other in problems {
+    at + 1 == swap.problem
+      or other.answers() != Puzzle(problems[swap.problem - 1].grade, swap.seed).answers()
+  }
+}
+
+// One problem is the puzzle of its old grade and the new seed, and the rest are as they were.
+spec fn is_swapped(before: [Puzzle], after: [Puzzle], swap: Swap) -> Bool {
+  after.size == before.size and every at, problem in before {
+    after[at] == if at + 1 == swap.problem { Puzzle(problem.grade, swap.seed) } else { problem }
+  }
+}
+
 // The round that the counts and the seed give, with one problem replaced.
 pub fn Round.swapped(lineup: Lineup, seed: Seed, swap: Swap) -> Round uses nothing {
+  claim succeeds == can_swap(Round(lineup, seed).problems, swap)
+  claim if succeeds {
+    result.lineup == lineup and result.seed == seed and result.swap == swap
+  }
+
+  claim if succeeds {
+    is_swapped(Round(lineup, seed).problems, result.problems, swap)
+  }
+
   var problems = Round(lineup, seed).problems
   if not (1 <= swap.problem <= problems.size) { fail Refusal.no_such_problem(problems.size) }
 
