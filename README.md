@@ -45,6 +45,20 @@ prints the answers in the order of the questions, and saves nothing:
     1. easy, seed 7000: 105 19 59 25
     2. hard, seed 7000: 185 62 79 24
 
+### Swapping one problem
+
+    ./drilled-block --round easy:1,hard:1 --seed 7 --swap 2:4 --print answers
+
+makes the same round, but its problem 2 is the puzzle of the same grade with seed 4:
+
+    round easy:1,hard:1, seed 7, swap 2:4
+    1. easy, seed 7000: 105 19 59 25
+    2. hard, seed 4: 301 112 96 38
+
+The problem keeps its number, and is replaced on its sheet, on its key and in the table too. Without `--print`, that round is saved as `block-round-e1m0h1-7-p2s4-key.html` and `-sheet.html`, beside the round that it came from.
+
+`--swap` takes PROBLEM:SEED, where SEED is any puzzle's seed, from 0 to 2^64 − 1. It needs both `--round` and `--seed`, and a round takes one swap. If the round has no such problem, or another of its problems has the new puzzle's four answers, the program says so, saves nothing and exits with 2.
+
 ## How sure you can be
 
 **Proved,** for every block:
@@ -56,10 +70,11 @@ prints the answers in the order of the questions, and saves nothing:
 
 **Proved,** for every puzzle: it has the grade and seed that it was made from, that grade's number of cubes along an edge and of tunnels, and a tunnel from each of the three faces. Making it reads no clock, file or fresh random number.
 
-**Proved,** for every round:
+**Proved,** for every round, with or without a swap:
 - No two problems have the same four answers.
 - It has as many problems of each grade as its counts say, easiest first, and each is the puzzle that its grade and seed give alone.
-- Each problem is the first puzzle of its grade, from seed 1000 × the round's seed, whose answers no earlier problem has. Choosing reads no clock, file or fresh random number. That it soon finds enough is only tested.
+- Before any swap, each problem is the first puzzle of its grade, from seed 1000 × the round's seed, whose answers no earlier problem has. Choosing reads no clock, file or fresh random number. That it soon finds enough is only tested.
+- A swap puts the puzzle of the same grade and the new seed in its problem's place, and changes no other problem. It's refused just if the round has no such problem, or another problem has the new puzzle's answers. It reads no clock, file or fresh random number.
 - The code that makes the students' file never calls the code that lists a puzzle's answers, draws a key or draws the coach's table. What the file holds is only tested.
 
 **Checked on every run,** with a proof that a puzzle can't be made without passing: the block is in one piece, its crossings are as in the table, so that tunnels intersect above the easy grade and never in it, and no question has 0 for its answer. The program draws blocks at random until one passes. That it soon finds one is only tested.
@@ -70,6 +85,6 @@ The proofs stop at the blocks, their numbers and the choice of a round. They don
 - The pictures. Tests read the SVG of each whole page, and check that a square is dark just where a tunnel opens, that the edges are numbered the right way, and that only the key letters the openings. One solves a saved sheet from its picture alone, and compares the saved key's answers.
 - The rest of the pages. Tests compare the key's answers, subtraction, crossings and totals, and what every square of every layer says and whether it's red, with a separate model, which drills a stack of cubes and lets paint flow in. They check that the sheet's layers are blank.
 - That the pages are well-formed XML (by a script that needs Python 3), keep within the margins, and have no words that overlap or can't be seen. The viewer chooses the font, so the tests allow for the letter widths of Arial and of the wider DejaVu Sans. A font that's wider still may not fit.
-- A round's files. Tests check that each sheet and key is the very one that its puzzle has alone, that the students' file holds nothing more than those sheets with their numbers and name lines, and that the table has the model's answers. A script prints rounds of up to 30 problems with Chromium, if it's there, and counts the pages. No other browser is tried.
-- That a seed keeps its block from one release to the next, for about 360 seeds of each grade, and its exact pages, for ten.
-- The options, a round's list, the answers as text, and saving, including through links and with a full or closed output. With simulated crashes, power cuts and disk faults, no page is left half written, and no sheet without its key.
+- A round's files. Tests check that each sheet and key is the very one that its puzzle has alone, that the students' file holds nothing more than those sheets with their numbers and name lines, and that the table has the model's answers. They check that a swap changes only the titles, the table and its own sheet and key, and that a seed of any length fits. A script prints rounds of up to 30 problems with Chromium, if it's there, and counts the pages. No other browser is tried.
+- That a seed keeps its block from one release to the next, for about 360 seeds of each grade, and its exact pages, for ten. Two rounds' exact files are checked too.
+- The options, reading a round's list and its swap, the answers as text, the files' names, and saving, including through links and with a full or closed output. With simulated crashes, power cuts and disk faults, no page is left half written, and no sheet without its key.
