@@ -61,27 +61,30 @@ The problem keeps its number, and is replaced on its sheet, on its key and in th
 
 ## How sure you can be
 
-**Proved,** for every block:
+**Proved,** for every puzzle:
 - Every tunnel goes straight and all the way through, and no other cube is missing.
-- Every tunnel has an opening of its own on the top, front or left face, with a whole ring of cubes around it.
-- The four answers count each remaining cube once, and count a face as painted just if no remaining cube covers it. That includes the walls of the tunnels.
-- The list of crossings has each cube that tunnels share, once and with just the tunnels that share it, and no other cube. The corrected subtraction always equals the number of cubes that remain.
-- The check that a block is in one piece is right, both when it says yes and when it says no.
+- Every tunnel has an opening of its own on the top, front or left face, with a whole ring of cubes around it. Each of those faces has at least one.
+- The block has as many cubes along an edge, and as many tunnels, as the table above gives for its grade.
+- The four answers are right, given that paint reaches every face that isn't against another cube. That includes the walls of the tunnels.
+- Every cube that tunnels share is listed once, with the right tunnels, and no other cube is listed. The corrected subtraction gives the number of cubes that remain.
+- A puzzle has the grade and seed that it was made from, and depends on nothing else.
 
-**Proved,** for every puzzle: it has the grade and seed that it was made from, that grade's number of cubes along an edge and of tunnels, and a tunnel from each of the three faces. Making it reads no clock, file or fresh random number.
+**Checked on every run:** the program draws blocks at random until one passes these checks. It's proved that no puzzle can be made from a block that breaks one.
+- The block is in one piece.
+- Its crossings are as in the table, so tunnels intersect in every medium and hard puzzle, and in no easy one.
+- No question has 0 for its answer.
 
 **Proved,** for every round, with or without a swap:
 - No two problems have the same four answers.
 - It has as many problems of each grade as its counts say, easiest first, and each is the puzzle that its grade and seed give alone.
-- Before any swap, each problem is the first puzzle of its grade, from seed 1000 × the round's seed, whose answers no earlier problem has. Choosing reads no clock, file or fresh random number. That it soon finds enough is only tested.
-- A swap puts the puzzle of the same grade and the new seed in its problem's place, and changes no other problem. It's refused just if the round has no such problem, or another problem has the new puzzle's answers. It reads no clock, file or fresh random number.
-- The code that makes the students' file never calls the code that lists a puzzle's answers, draws a key or draws the coach's table. What the file holds is only tested.
+- It depends on nothing but its counts, its seed and its swap.
+- Before any swap, each grade's puzzles are taken in order from seed 1000 × the round's seed. One is skipped only if an earlier problem has its answers.
+- A swap replaces one problem with the puzzle of the same grade and the new seed, and changes no other. A well-formed swap is refused only if the round has no such problem, or another problem has the new puzzle's answers.
 
-**Checked on every run,** with a proof that a puzzle can't be made without passing: the block is in one piece, its crossings are as in the table, so that tunnels intersect above the easy grade and never in it, and no question has 0 for its answer. The program draws blocks at random until one passes. That it soon finds one is only tested.
-
-The proofs stop at the blocks, their numbers and the choice of a round. They don't show that those are drawn, put into words or saved correctly.
+The proofs stop at the blocks, their numbers and the choice of a round. They don't show that your options are read correctly, or that the results are drawn, put into words or saved correctly. So it's only tested that the students' file holds no answers. What's proved is that making it never calls the code that lists the four answers, draws a key or draws the coach's table.
 
 **Only tested:**
+- That the program soon finds a block that passes its checks, and enough different problems for a round.
 - The pictures. Tests read the SVG of each whole page, and check that a square is dark just where a tunnel opens, that the edges are numbered the right way, and that only the key letters the openings. One solves a saved sheet from its picture alone, and compares the saved key's answers.
 - The rest of the pages. Tests compare the key's answers, subtraction, crossings and totals, and what every square of every layer says and whether it's red, with a separate model, which drills a stack of cubes and lets paint flow in. They check that the sheet's layers are blank.
 - That the pages are well-formed XML (by a script that needs Python 3), keep within the margins, and have no words that overlap or can't be seen. The viewer chooses the font, so the tests allow for the letter widths of Arial and of the wider DejaVu Sans. A font that's wider still may not fit.
