@@ -15,7 +15,7 @@ Each puzzle is two SVG pages, US Letter, which a browser can show and print:
     ./drilled-block --grade hard --seed 4 --print key > key.svg
     ./drilled-block --grade hard --seed 4 --print answers   # hard, seed 4: 301 112 96 38
 
-Both pages show their grade and seed, and those two always give the same puzzle again.
+Both pages show their grade and seed, and those two always give the same puzzle again. A seed is any whole number from 0 to 2^64 − 1.
 
 | Grade | Cubes along an edge | Tunnels | Cubes where tunnels cross |
 |-|-|-|-|
@@ -58,6 +58,14 @@ makes the same round, but its problem 2 is the puzzle of the same grade with see
 The problem keeps its number, and is replaced on its sheet, on its key and in the table too. Without `--print`, that round is saved as `block-round-e1m0h1-7-p2s4-key.html` and `-sheet.html`, beside the round that it came from.
 
 `--swap` takes PROBLEM:SEED, where SEED is any puzzle's seed, from 0 to 2^64 − 1. It needs both `--round` and `--seed`, and a round takes one swap. If the round has no such problem, or another of its problems has the new puzzle's four answers, the program says so, saves nothing and exits with 2.
+
+## What a coach should know
+
+- **A second `--swap` replaces the first,** with no warning. Only one problem of a round can be swapped.
+- **Rounds with the same seed share problems,** even if their counts differ, so give each new round a new seed. An easy block can still come back under another seed, since there are only 612 of them, with 20 sets of answers.
+- **A student who has the program can get the answers** from the grade and seed that are printed on a sheet. That matters if a round is scored or taken home.
+- **Saving again replaces files of the same name,** even ones that you have edited. Rename a file before you edit it.
+- **A very wide font may not fit.** The pages ask for Helvetica or Arial, and leave room for DejaVu Sans, which often stands in for them. If your viewer chooses a font that's wider still, words may run past the margin.
 
 ## How sure you can be
 
