@@ -1,10 +1,8 @@
 import crc
-import ./examples { Wish }
-import ./lineup { Lineup }
+import ./examples { Wish, round_of }
 import ./puzzle { Grade, Puzzle }
 import ./reading
 import ./round { Seed }
-import ./swap { Swap }
 
 fn expected_head(title: Str) -> Text {
   "<!doctype html>\n<html lang='en'>\n<head>\n<meta charset='utf-8'>\n<title>{title}</title>\n"
@@ -30,7 +28,7 @@ test "the students' file has each problem's own sheet and banner, and nothing el
 }
 
 test "a student has three inches for a name, just after the word" {
-  (_, pages) = reading.split_into_pages(sheets(Round(Lineup.parse("easy:1"), 7)))
+  (_, pages) = reading.split_into_pages(sheets(round_of("easy:1", 7)))
   above = reading.split_off_banner(pages[0]).banner
   (word, (start, end)) = (reading.texts(above)[1].area(), reading.lines(above)[0])
   expect 0 < start.x - (word.x + word.width) < 20 and 0 <= start.y - (word.y + word.height) < 5
@@ -65,14 +63,14 @@ test "a round with no swap stays exactly as it is" {
     ("easy:10,medium:10,hard:10", 999_999, (2_800_935_884, 195_230_894)),
   )
 
-  round = Round(Lineup.parse(list), seed)
+  round = round_of(list, seed)
   expect crc.crc32(0, sheets(round)) == checksums.0 and crc.crc32(0, keys(round)) == checksums.1
 }
 
 test "a swap changes the files' titles, the table and its own problem's pages, and nothing else" {
   (number, grade) = each((1, Grade.easy), (2, Grade.medium), (3, Grade.hard))
-  lineup = Lineup.parse("easy:1,medium:1,hard:1")
-  round = Round.swapped(lineup, 7, Swap { problem: number, seed: 4 })
+  list = "easy:1,medium:1,hard:1"
+  round = round_of(list, 7, "{number}:4")
   caption = "round easy:1,medium:1,hard:1, seed 7, swap {number}:4"
 
   (sheet_head, new_sheets) = reading.split_into_pages(sheets(round))
@@ -81,8 +79,8 @@ test "a swap changes the files' titles, the table and its own problem's pages, a
   expect key_head == expected_head("Key to the Drilled and Painted Block ({caption})")
   expect new_keys[0] == marking.page(round).file()
 
-  (_, old_sheets) = reading.split_into_pages(sheets(Round(lineup, 7)))
-  (_, old_keys) = reading.split_into_pages(keys(Round(lineup, 7)))
+  (_, old_sheets) = reading.split_into_pages(sheets(round_of(list, 7)))
+  (_, old_keys) = reading.split_into_pages(keys(round_of(list, 7)))
   expect_one_replaced(old_sheets, new_sheets, number, sheet.draw(Puzzle(grade, 4)))
   expect_one_replaced(old_keys[1..], new_keys[1..], number, key.draw(Puzzle(grade, 4)))
 }

@@ -1,6 +1,8 @@
 // Blocks and rounds that several test files use.
 import ./block { Block, Face, Side, Tunnel }
 import ./lineup { Lineup }
+import ./round { Round, Seed }
+import ./swap { Swap }
 
 // Each tunnel is its face and the place of its opening.
 pub fn drilled(side: Side, tunnels: [(Face, Int, Int)]) -> Block {
@@ -24,6 +26,16 @@ pub fn drilled_where_possible(side: Side, attempts: [Attempt]) -> Block {
   }
 
   result
+}
+
+// The round that these values of --round, --seed and --swap ask for.
+pub fn round_of(list: Str, seed: Seed, swap: Str? = none) -> Round {
+  lineup = Lineup.parse(list)
+  if swap is some(text) {
+    Round.swapped(lineup, seed, Swap.parse(text))
+  } else {
+    Round(lineup, seed)
+  }
 }
 
 // Generated tests draw these, so that their rounds are small, and may lack any grade.

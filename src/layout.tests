@@ -1,15 +1,14 @@
 // What has to hold of any page, for someone to be able to open it, print it and read it.
 import crc
 import ./booklet
+import ./examples { round_of }
 import ./key
-import ./lineup { Lineup }
 import ./marking
 import ./puzzle { Grade, Puzzle }
 import ./reading
 import ./round { Round }
 import ./sheet
 import ./svg { Area }
-import ./swap { Swap }
 
 // US Letter at 96 units to the inch, less half an inch all round.
 const printable = Area { x: 48, y: 48, width: 720, height: 960 }
@@ -152,7 +151,9 @@ fn expect_table_readable(file: Str) {
   expect_legible(file)
 }
 
-fn fullest_round() -> Round { Round(Lineup.parse("easy:10,medium:10,hard:10"), 999_999) }
+fn fullest_round(swap: Str? = none) -> Round {
+  round_of("easy:10,medium:10,hard:10", 999_999, swap)
+}
 
 test "every sheet of a full round can be printed and read" {
   (_, pages) = reading.split_into_pages(booklet.sheets(fullest_round()))
@@ -167,15 +168,13 @@ test "so can its table, and every key" {
   for page in pages[1..] { expect_problem_readable(page) }
 }
 
-fn fullest_round_with(swap: Swap) -> Round { Round.swapped(fullest_round().lineup, 999_999, swap) }
-
 test "the table and its caption have room for a swap's seed, however many digits it has" {
   seed = u64(10).pow(each(0..20))
-  expect_table_readable(marking.page(fullest_round_with(Swap { problem: 30, seed })).file())
+  expect_table_readable(marking.page(fullest_round("30:{seed}")).file())
 }
 
 test "a problem that's swapped in has room for the longest caption, on its sheet and its key" {
-  round = fullest_round_with(Swap { problem: 20, seed: u64.max_value() })
+  round = fullest_round("20:{u64.max_value()}")
   expect_problem_readable(reading.split_into_pages(booklet.sheets(round)).1[19])
   expect_problem_readable(reading.split_into_pages(booklet.keys(round)).1[20])
 }

@@ -2,6 +2,7 @@
 import server/scenarios {
   CommandResult, check_concurrent, power_loss, read_file, run_command, start_command, write_file,
 }
+import ./examples { round_of }
 import ./model { Model }
 import ./reading
 import ./student
@@ -158,8 +159,6 @@ test "a wrong option is refused" with scenarios {
   })
 }
 
-fn round_of(list: Str, seed: round.Seed) -> Round { Round(Lineup.parse(list), seed) }
-
 // round.tests has the exact text for each of these.
 test "it prints a round's answers" with scenarios {
   (arguments, list, seed) = each(
@@ -266,21 +265,17 @@ test "a puzzle's wrong seed isn't blamed on a round" with scenarios {
   })
 }
 
-fn swapped_round(list: Str, seed: round.Seed, request: Str) -> Round {
-  Round.swapped(Lineup.parse(list), seed, Swap.parse(request))
-}
-
 // round.tests has the exact text for each of these.
 test "it prints the answers of a round with a swap" with scenarios {
-  (list, seed, request) = each(
+  (list, seed, swap) = each(
     ("easy:2,medium:3,hard:1", 7, "6:4"),
     ("hard:1,medium:3,easy:6", 610, "7:18446744073709551615"),
     ("easy:1,hard:1", 7, "01:000"),
   )
 
   with_tool(() => {
-    expect run_command("--round {list} --seed {seed} --swap {request} --print answers")
-      == CommandResult { stdout: swapped_round(list, seed, request).answer_lines() }
+    expect run_command("--round {list} --seed {seed} --swap {swap} --print answers")
+      == CommandResult { stdout: round_of(list, seed, swap).answer_lines() }
   })
 }
 
@@ -297,14 +292,13 @@ test "only the last swap counts, even if an earlier one couldn't be made" with s
 }
 
 test "a round with a swap is saved beside the round that it came from" with scenarios {
-  request = each("2:4", "02:004")
-  (first, second) = (round_of("easy:1,hard:1", 7), swapped_round("easy:1,hard:1", 7, "2:4"))
+  swap = each("2:4", "02:004")
+  (first, second) = (round_of("easy:1,hard:1", 7), round_of("easy:1,hard:1", 7, "2:4"))
   with_tool(() => {
     expect run_command("--round easy:1,hard:1 --seed 7 --out club").exit_code == 0
-    expect run_command("--round easy:1,hard:1 --seed 7 --swap {request} --out club")
-      == CommandResult {
-        stdout: "saved block-round-e1m0h1-7-p2s4-key.html\nsaved block-round-e1m0h1-7-p2s4-sheet.html\n",
-      }
+    expect run_command("--round easy:1,hard:1 --seed 7 --swap {swap} --out club") == CommandResult {
+      stdout: "saved block-round-e1m0h1-7-p2s4-key.html\nsaved block-round-e1m0h1-7-p2s4-sheet.html\n",
+    }
 
     expect read_file("club/block-round-e1m0h1-7-p2s4-key.html") == booklet.keys(second)
     expect read_file("club/block-round-e1m0h1-7-p2s4-sheet.html") == booklet.sheets(second)

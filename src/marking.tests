@@ -1,9 +1,7 @@
-import ./examples { Wish }
-import ./lineup { Lineup }
+import ./examples { Wish, round_of }
 import ./model { Model }
 import ./reading
 import ./round { Seed }
-import ./swap { Swap }
 
 // The words in each box, across and then down, by where they are on the page.
 fn read_table(round: Round) -> List<List<Text>> {
@@ -16,7 +14,7 @@ fn read_table(round: Round) -> List<List<Text>> {
 }
 
 test "the page gives the round's list and seed, and says what each answer counts" {
-  round = Round(Lineup.parse("hard:1,easy:1"), 7)
+  round = round_of("hard:1,easy:1", 7)
   expect reading.prose(page(round).file()).contains("round easy:1,hard:1, seed 7")
   expect read_table(round).map(row => row.join(" | ")) == [
     "Problem | Grade | Seed | 1. Small cubes that remain | 2. Cubes with exactly 1 painted face | "
@@ -42,7 +40,7 @@ test "each row has the model's answers for the grade and seed that it names" (
 
 test "a swap shows in the caption and in its problem's row, with the whole of its seed" {
   (seed, answers) = each((u64(7001), "187 | 67 | 80 | 27"), (u64.max_value(), "108 | 30 | 43 | 24"))
-  round = Round.swapped(Lineup.parse("easy:1,medium:1,hard:1"), 7, Swap { problem: 2, seed })
+  round = round_of("easy:1,medium:1,hard:1", 7, "2:{seed}")
   expect reading.texts(page(round).file())
     .any(text => text.words == "round easy:1,medium:1,hard:1, seed 7, swap 2:{seed}")
   expect read_table(round)[0] == read_table(Round(round.lineup, 7))[0]

@@ -1,10 +1,8 @@
-import ./examples { Wish }
+import ./examples { Wish, round_of }
 import ./model { Model }
 
-fn answers_for(list: Str, seed: Seed) -> Text { Round(Lineup.parse(list), seed).answer_lines() }
-
 test "the problems are numbered from the easiest grade up" {
-  expect answers_for("easy:2,medium:3,hard:1", 7) == """
+  expect round_of("easy:2,medium:3,hard:1", 7).answer_lines() == """
     round easy:2,medium:3,hard:1, seed 7
     1. easy, seed 7000: 105 19 59 25
     2. easy, seed 7001: 110 31 56 19
@@ -17,7 +15,7 @@ test "the problems are numbered from the easiest grade up" {
 }
 
 test "a medium puzzle is passed over for an earlier problem's answers" {
-  expect answers_for("hard:1,medium:3,easy:6", 610) == """
+  expect round_of("hard:1,medium:3,easy:6", 610).answer_lines() == """
     round easy:6,medium:3,hard:1, seed 610
     1. easy, seed 610000: 105 25 48 29
     2. easy, seed 610001: 105 17 59 27
@@ -34,7 +32,7 @@ test "a medium puzzle is passed over for an earlier problem's answers" {
 }
 
 test "the largest seed gives a round with every set of easy answers" {
-  expect answers_for("easy:20,hard:10", 999999) == """
+  expect round_of("easy:20,hard:10", 999999).answer_lines() == """
     round easy:20,hard:10, seed 999999
     1. easy, seed 999999000: 110 31 56 19
     2. easy, seed 999999001: 110 32 55 20
@@ -98,18 +96,14 @@ test "a round has the problems that a coach would choose by hand" (wish: Wish, s
 }
 
 test "the fullest rounds are found, and no two problems have the same answers" {
-  lineup = Lineup.parse(each("easy:20,medium:10", "medium:30", "hard:30"))
-  problems = Round(lineup, each(0, 1, 999_999)).problems
+  list = each("easy:20,medium:10", "medium:30", "hard:30")
+  problems = round_of(list, each(0, 1, 999_999)).problems
   expect problems.size == 30
   expect Set.of(problems.map(problem => Model.of(problem.block).answers())).size == 30
 }
 
-fn swapped_answers(list: Str, seed: Seed, swap: Str) -> Text {
-  Round.swapped(Lineup.parse(list), seed, Swap.parse(swap)).answer_lines()
-}
-
 test "a swap replaces one problem, and follows the round's list and seed" {
-  expect swapped_answers("easy:2,medium:3,hard:1", 7, "6:4") == """
+  expect round_of("easy:2,medium:3,hard:1", 7, "6:4").answer_lines() == """
     round easy:2,medium:3,hard:1, seed 7, swap 6:4
     1. easy, seed 7000: 105 19 59 25
     2. easy, seed 7001: 110 31 56 19
@@ -122,7 +116,7 @@ test "a swap replaces one problem, and follows the round's list and seed" {
 }
 
 test "a swap may have the largest seed" {
-  expect swapped_answers("hard:1,medium:3,easy:6", 610, "7:18446744073709551615") == """
+  expect round_of("hard:1,medium:3,easy:6", 610, "7:18446744073709551615").answer_lines() == """
     round easy:6,medium:3,hard:1, seed 610, swap 7:18446744073709551615
     1. easy, seed 610000: 105 25 48 29
     2. easy, seed 610001: 105 17 59 27
@@ -139,7 +133,7 @@ test "a swap may have the largest seed" {
 }
 
 test "a swap's leading zeros aren't shown" {
-  expect swapped_answers("easy:1,hard:1", 7, "01:000") == """
+  expect round_of("easy:1,hard:1", 7, "01:000").answer_lines() == """
     round easy:1,hard:1, seed 7, swap 1:0
     1. easy, seed 0: 105 19 61 25
     2. hard, seed 7000: 185 62 79 24
@@ -157,23 +151,26 @@ test "a problem can be swapped for itself" (wish: Wish, seed: Seed) {
 
 test "a swap has to name one of the round's problems" {
   swap = "{each(0, 7, 31, Int.max_value())}:4"
-  expect swapped_answers("easy:2,medium:3,hard:1", 7, swap) fails :no_such_problem(6)
+  expect round_of("easy:2,medium:3,hard:1", 7, swap) fails :no_such_problem(6)
 }
 
 test "a swap can't repeat an earlier or a later problem" {
-  expect swapped_answers("hard:3", 7, "2:7000") fails :same_answers(1)
-  expect swapped_answers("hard:3", 7, "2:7002") fails :same_answers(3)
+  expect round_of("hard:3", 7, "2:7000") fails :same_answers(1)
+  expect round_of("hard:3", 7, "2:7002") fails :same_answers(3)
 }
 
 test "a puzzle that was passed over can only replace the problem that has its answers" {
-  expect swapped_answers("easy:6,medium:3", 610, "8:610001") fails :same_answers(7)
-  expect swapped_answers("easy:6,medium:3", 610, "7:610001")
+  expect round_of("easy:6,medium:3", 610, "8:610001") fails :same_answers(7)
+  expect round_of("easy:6,medium:3", 610, "7:610001")
+    .answer_lines()
     .contains("\n7. medium, seed 610001: 106 25 58 21\n")
 }
 
 test "with every set of easy answers in the round, a swap has to keep its problem's" {
-  expect swapped_answers("easy:20", 999_999, "4:0").contains("\n4. easy, seed 0: 105 19 61 25\n")
-  expect swapped_answers("easy:20", 999_999, "5:0") fails :same_answers(4)
+  expect round_of("easy:20", 999_999, "4:0")
+    .answer_lines()
+    .contains("\n4. easy, seed 0: 105 19 61 25\n")
+  expect round_of("easy:20", 999_999, "5:0") fails :same_answers(4)
 }
 
 test "a swap is made or refused just as a coach would by hand" (
