@@ -141,24 +141,6 @@ test "a folder that can't be made is reported" with scenarios {
   })
 }
 
-test "a wrong option is refused" with scenarios {
-  arguments = each(
-    "--grade expert",
-    "--seed -1",
-    "--seed 18446744073709551616",
-    "--seed x",
-    "extra",
-    "--print both",
-    "--print key --out club",
-    "--print answers --out club",
-  )
-
-  with_tool(() => {
-    result = run_command(arguments)
-    expect result.exit_code == 2 and result.stdout == "" and result.stderr != ""
-  })
-}
-
 // round.tests has the exact text for each of these.
 test "it prints a round's answers" with scenarios {
   (arguments, list, seed) = each(
@@ -235,36 +217,6 @@ test "a round that can't be saved is reported" with scenarios {
   })
 }
 
-test "a wrong round is refused with the reason, naming --round" with scenarios {
-  (arguments, reason) = each(
-    ("--round easy:21 --seed 7", "at most 20 easy"),
-    ("--round medium:2 --grade medium --seed 7", "--grade"),
-    ("--round medium:2 --seed 1000000", "0 to 999999"),
-    ("--round medium:2 --seed 18446744073709551615", "0 to 999999"),
-    ("--round medium:2 --seed 18446744073709551616", "0 to 999999"),
-    ("-s 18446744073709551616 -rmedium:2", "0 to 999999"),
-    ("-r medium:20,hard:11", "at most 30"),
-    ("-r medium:2,medium:2", "twice"),
-    ("-r medium:0", "from 1"),
-    ("-r expert:1", "easy, medium or hard"),
-    ("--round=", "GRADE:COUNT"),
-    ("-r", "needs a value"),
-  )
-
-  with_tool(() => {
-    result = run_command(arguments)
-    expect result.exit_code == 2 and result.stdout == ""
-    expect result.stderr.contains("--round") and result.stderr.contains(reason)
-  })
-}
-
-test "a puzzle's wrong seed isn't blamed on a round" with scenarios {
-  with_tool(() => {
-    expect run_command("--seed 18446744073709551616").stderr
-      == "drilled-block: --seed is out of range (see --help)\n"
-  })
-}
-
 // round.tests has the exact text for each of these.
 test "it prints the answers of a round with a swap" with scenarios {
   (list, seed, swap) = each(
@@ -307,24 +259,60 @@ test "a round with a swap is saved beside the round that it came from" with scen
   })
 }
 
-test "a swap that can't be made is refused with the reason, naming --swap" with scenarios {
-  (arguments, reason) = each(
-    ("--round easy:2,medium:3,hard:1 --seed 7 --swap 7:4", "from 1 to 6"),
-    ("--round hard:2 --seed 7 --swap 0:4", "from 1 to 2"),
-    ("--round hard:2 --seed 7 --swap -1:4", "problem that isn't a whole number"),
-    ("--round hard:2 --seed 7 --swap 1:18446744073709551616", "0 to 18446744073709551615"),
-    ("--round hard:2 --seed 7 --swap 1:7001", "answers of problem 2"),
-    ("--round hard:2 --seed 7 --swap 4", "PROBLEM:SEED"),
-    ("--round hard:2 --seed 7 --swap=", "PROBLEM:SEED"),
-    ("--round hard:2 --seed 7 --swap", "needs a value"),
-    ("--round hard:2 --swap 1:4", "both --round and --seed"),
-    ("--grade hard --seed 7 --swap 1:4", "both --round and --seed"),
-    ("--swap 1:4", "both --round and --seed"),
+test "a wrong option is refused with its name and the reason" with scenarios {
+  (arguments, name, reason) = each(
+    ("--grade expert", "--grade", "easy, medium, hard"),
+    ("--seed -1", "--seed", "out of range"),
+    ("--seed 18446744073709551616", "--seed", "out of range"),
+    ("--seed x", "--seed", "an integer"),
+    ("extra", "operands", "doesn't take any"),
+    ("--print both", "--print", "sheet, key, answers"),
+    ("--print key --out club", "--out", "saves nothing"),
+    ("--print answers --out club", "--out", "saves nothing"),
+    ("--seed 3 --print key --out club", "--out", "saves nothing"),
+
+    ("--round easy:21 --seed 7", "--round", "at most 20 easy"),
+    ("--round medium:2 --grade medium --seed 7", "--round", "--grade"),
+    ("--round medium:2 --seed 1000000", "--round", "0 to 999999"),
+    ("--round medium:2 --seed 18446744073709551615", "--round", "0 to 999999"),
+    ("--round medium:2 --seed 18446744073709551616", "--round", "0 to 999999"),
+    ("-s 18446744073709551616 -rmedium:2", "--round", "0 to 999999"),
+    ("-s 18446744073709551616 -r medium:2", "--round", "0 to 999999"),
+    ("-r medium:20,hard:11", "--round", "at most 30"),
+    ("-r medium:2,medium:2", "--round", "twice"),
+    ("-r medium:0", "--round", "from 1"),
+    ("-r expert:1", "--round", "easy, medium or hard"),
+    ("--round=", "--round", "GRADE:COUNT"),
+    ("-r", "--round", "needs a value"),
+
+    ("--round easy:2,medium:3,hard:1 --seed 7 --swap 7:4", "--swap", "from 1 to 6"),
+    ("--round hard:2 --seed 7 --swap 0:4", "--swap", "from 1 to 2"),
+    ("--round hard:2 --seed 7 --swap -1:4", "--swap", "problem that isn't a whole number"),
+    (
+      "--round hard:2 --seed 7 --swap 1:18446744073709551616",
+      "--swap",
+      "0 to 18446744073709551615",
+    ),
+    ("--round hard:2 --seed 7 --swap 1:7001", "--swap", "answers of problem 2"),
+    ("--round easy:6,medium:3 --seed 610 --swap 8:610001", "--swap", "answers of problem 7"),
+    ("--round hard:2 --seed 7 --swap 4", "--swap", "PROBLEM:SEED"),
+    ("--round hard:2 --seed 7 --swap=", "--swap", "PROBLEM:SEED"),
+    ("--round hard:2 --seed 7 --swap", "--swap", "needs a value"),
+    ("--round hard:2 --swap 1:4", "--swap", "both --round and --seed"),
+    ("--grade hard --seed 7 --swap 1:4", "--swap", "both --round and --seed"),
+    ("--swap 1:4", "--swap", "both --round and --seed"),
   )
 
   with_tool(() => {
     result = run_command(arguments)
     expect result.exit_code == 2 and result.stdout == ""
-    expect result.stderr.contains("--swap") and result.stderr.contains(reason)
+    expect result.stderr.contains(name) and result.stderr.contains(reason)
+  })
+}
+
+test "a puzzle's wrong seed isn't blamed on a round" with scenarios {
+  with_tool(() => {
+    expect run_command("--seed 18446744073709551616").stderr
+      == "drilled-block: --seed is out of range (see --help)\n"
   })
 }
