@@ -12,12 +12,15 @@ import ./swap { Swap }
 // A seed that the program picks is short enough to copy from a printed page, and suits a round.
 const fresh_seeds = round.max_seed + 1
 
-const bad_round_seed: LogLine = "with --round, --seed has to be a whole number from 0 to 999999"
+type Work = single(Puzzle) | round(Round)
+
+type Output = sheet | key | answers
 
 // The answers are plain text, which is printed but never saved.
-type Page = sheet | key | answers
+type Document = Output where it != :answers
 
-type Work = single(Puzzle) | round(Round)
+// --seed is one that no round has.
+type BadRoundSeed {}
 
 // Makes a counting puzzle about a drilled and painted block, and saves its sheet and key as SVG.
 // With --round, it makes a whole practice round, and saves its sheets and its keys as HTML:
@@ -30,7 +33,7 @@ data Options {
   seed: u64?,      // which puzzle to make, or which round (0 to 999999); a new one if it's left out
   swap: Text?,     // give one problem of the round another seed; needs --round and --seed
   out: cli.File?,  // the folder to save in; the current one if it's left out
-  print: Page?,    // print this, and save nothing
+  print: Output?,  // print this, and save nothing
 }
   where out is none or print is none, "--print saves nothing, so it can't be used with --out",
     round is none or grade is none,
@@ -46,40 +49,42 @@ Options is cli.Cli {
   print as "-p --print"
 }
 
-// A seed that no u64 holds is refused before the other options are known, so this looks for
-// --round among the arguments. A value that starts with a dash can't be an argument of its own.
+// cli refuses a seed that no u64 holds before `make_round` can see it, and doesn't say what the
+// other options were. So to give a round's own limit there too, this looks for --round among the
+// arguments. A value that starts with a dash can't be an argument of its own.
 fn read_options() -> Options {
   cli.read<Options>("drilled-block") catch e {
     has_round = Env.args().any(arg => arg.starts_with("--round") or arg.starts_with("-r"))
-    if has_round and e.name.unquoted() == "--seed" { fail refusal(bad_round_seed) }
+    if has_round and e.name.unquoted() == "--seed" { fail BadRoundSeed {} }
     fail e
   }
 }
 
-fn refusal(message: LogLine) -> cli.Error { cli.invalid("drilled-block", message) }
+fn make_round(list: Str, seed: u64, swap: Str?) -> Round {
+  lineup = Lineup.parse(list)
+  round_seed = round.Seed.of(seed) else fail BadRoundSeed {}
+  match swap {
+    none => Round(lineup, round_seed)
+    some(text) => Round.swapped(lineup, round_seed, Swap.parse(text))
+  }
+}
 
 fn make(options: Options) -> Work {
   seed = options.seed else u64(Random.below(fresh_seeds))
-  list = options.round else return :single(Puzzle(options.grade else :medium, seed))
-  lineup = Lineup.parse(list) catch mistake { fail refusal("--round {mistake.message}") }
-  round_seed = round.Seed.of(seed) else fail refusal(bad_round_seed)
-  request = options.swap else return :round(Round(lineup, round_seed))
-  change = Swap.parse(request) catch mistake { fail refusal("--swap {mistake.message}") }
-  swapped = Round.swapped(lineup, round_seed, change) catch e {
-    fail refusal("--swap {e.message()}")
+  match options.round {
+    none => :single(Puzzle(options.grade else :medium, seed))
+    some(list) => :round(make_round(list, seed, options.swap))
   }
-
-  :round(swapped)
 }
 
-fn draw(page: Page, work: Work) -> Text {
-  match work {
-    :single(puzzle) => match page {
+fn Work.text(self, output: Output) -> Text {
+  match self {
+    :single(puzzle) => match output {
       :sheet => sheet.draw(puzzle)
       :key => key.draw(puzzle)
       :answers => puzzle.answer_line()
     }
-    :round(practice) => match page {
+    :round(practice) => match output {
       :sheet => booklet.sheets(practice)
       :key => booklet.keys(practice)
       :answers => practice.answer_lines()
@@ -89,13 +94,13 @@ fn draw(page: Page, work: Work) -> Text {
 
 // A file's name has the grade or the counts, the seed and any swap, so it never replaces different
 // work.
-fn file_name(work: Work, page: Page) -> Text {
-  match work {
-    :single(puzzle) => "block-{puzzle.grade.name}-{puzzle.seed}-{page.name}.svg"
+fn Work.file_name(self, document: Document) -> Text {
+  match self {
+    :single(puzzle) => "block-{puzzle.grade.name}-{puzzle.seed}-{document.name}.svg"
     :round(practice) => {
       Lineup { easy, medium, hard } = practice.lineup
-      swapped = if practice.swap is some(change) { "-p{change.problem}s{change.seed}" } else { "" }
-      "block-round-e{easy}m{medium}h{hard}-{practice.seed}{swapped}-{page.name}.html"
+      swap_part = practice.swap.map(swap => "-p{swap.problem}s{swap.seed}") else ""
+      "block-round-e{easy}m{medium}h{hard}-{practice.seed}{swap_part}-{document.name}.html"
     }
   }
 }
@@ -104,26 +109,39 @@ fn save(work: Work, folder: Path) {
   io.make_folders(folder)
 
   // The key goes first, so that a run that's cut short never leaves a sheet without its answers.
-  pages = [Page.key, Page.sheet]
-  for page in pages {
-    io.save("{folder}/{file_name(work, page)}", draw(page, work))
+  documents: [Document; 2] = [:key, :sheet]
+  for document in documents {
+    io.save("{folder}/{work.file_name(document)}", work.text(document))
   }
 
-  // Printing can fail, so it waits until both pages are safe.
-  io.write_stdout(pages.map(page => "saved {file_name(work, page)}\n").join(""))
+  // Printing can fail, so it waits until both files are safe.
+  io.write_stdout(documents.map(document => "saved {work.file_name(document)}\n").join(""))
 }
 
-fn deliver(work: Work, options: Options) {
-  if options.print is some(page) {
-    io.write_stdout(draw(page, work))
-  } else {
-    save(work, options.out?.path() else ".")
+fn run() {
+  options = read_options()
+  work = make(options)
+  match options.print {
+    some(output) => io.write_stdout(work.text(output))
+    none => save(work, options.out?.path() else ".")
   }
 }
 
+fn refuse(message: LogLine) -> u8 { cli.report(cli.invalid("drilled-block", message)) }
+
+// Every failure gets its message and its exit code here.
 fn main() -> u8 {
-  options = read_options() catch e { return cli.report(e) }
-  work = make(options) catch e { return cli.report(e) }
-  deliver(work, options) catch e { return io.report(1, "drilled-block: {e}") }
+  run() catch e {
+    return match e {
+      cli.Error(error) => cli.report(error)
+      lineup.Mistake(mistake) => refuse("--round {mistake.message}")
+      BadRoundSeed(_) =>
+        refuse("with --round, --seed has to be a whole number from 0 to {round.max_seed}")
+      swap.Mistake(mistake) => refuse("--swap {mistake.message}")
+      round.Refusal(refusal) => refuse("--swap {refusal.message()}")
+      io.Error(error) => io.report(1, "drilled-block: {error}")
+    }
+  }
+
   0
 }

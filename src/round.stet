@@ -142,8 +142,8 @@ pub fn Round.swapped(lineup: Lineup, seed: Seed, swap: Swap) -> Round uses nothi
 
 // All that it takes to make the round again.
 pub fn Round.caption(self) -> Text {
-  swapped = if @swap is some(swap) { ", swap {swap.problem}:{swap.seed}" } else { "" }
-  "round {@lineup.list()}, seed {@seed}{swapped}"
+  swap_part = @swap.map(swap => ", swap {swap.problem}:{swap.seed}") else ""
+  "round {@lineup.list()}, seed {@seed}{swap_part}"
 }
 
 pub fn Round.answer_lines(self) -> Text {
