@@ -10,22 +10,18 @@ fn read_square(texts: [Words], place: Place) -> Text {
   found[0].words
 }
 
+// The letter of the tunnel at this position in a block's list, worked out apart from the code.
+fn letter(index: Int) -> Text { "{Char(u8(65 + index))}" }
+
 // The letters of the tunnels that the model drilled through a place.
 fn letters_at(model: Model, place: Place) -> Text {
   tunnels = model.drilled_by.get(place) else panic("nothing was drilled there")
-  tunnels.map(index => "{Char(u8(65 + index))}").join("")
+  tunnels.map(index => letter(index)).join("")
 }
 
-test "the printed answers are the model's" (grade: Grade, seed: u64) {
-  puzzle = Puzzle(grade, seed)
-  paint = Model.of(puzzle.block).dip()
-  counts = [1, 2, 3].map(faces => paint.count((_, count) => count == faces))
-  expect reading.prose(draw(puzzle)).contains(
-    "1. How many small cubes remain? {paint.size} "
-      + "2. How many have exactly 1 painted face? {counts[0]} "
-      + "3. How many have exactly 2 painted faces? {counts[1]} "
-      + "4. How many have exactly 3 painted faces? {counts[2]} "
-  )
+// The table of totals is the last thing on the page. This has its title, and then its entries.
+fn find_totals(texts: [Words]) -> [Words] {
+  texts[texts.find_where(text => text.words.starts_with("Totals")) else panic("no totals")..]
 }
 
 // Reads across and then down, by where the words are and not by their order in the file.
@@ -41,64 +37,86 @@ fn beside_the_picture(file: Str) -> List<Text> {
   (picture, page) = reading.split_off_picture(file)
   (place, _) = reading.frame(picture)
   texts = reading.texts(page)
-  bottom = baseline(texts, "Layer by layer")
+  bottom = reading.baseline(texts, "Layer by layer")
   lines_of(texts.filter(text => text.at.x > place.x + place.width and place.y < text.at.y < bottom))
 }
 
-test "each answer is on its question's line" (grade: Grade, seed: u64) {
+test "each answer is the model's, and is on its question's line" (grade: Grade, seed: u64) {
   puzzle = Puzzle(grade, seed)
-  paint = Model.of(puzzle.block).dip()
-  counts = [1, 2, 3].map(faces => paint.count((_, count) => count == faces))
-  expect beside_the_picture(draw(puzzle))[1..5].join("\n") == """
-    1. How many small cubes remain? {paint.size}
-    2. How many have exactly 1 painted face? {counts[0]}
-    3. How many have exactly 2 painted faces? {counts[1]}
-    4. How many have exactly 3 painted faces? {counts[2]}
-    """
+  [remain, one, two, three] = Model.of(puzzle.block).answers() else panic("not four answers")
+  lines: List<Text> = [
+    "1. How many small cubes remain? {remain}",
+    "2. How many have exactly 1 painted face? {one}",
+    "3. How many have exactly 2 painted faces? {two}",
+    "4. How many have exactly 3 painted faces? {three}",
+  ]
+
+  // They read the same on paper as in the order of the file.
+  file = draw(puzzle)
+  expect beside_the_picture(file)[1..5] == lines
+  expect reading.prose(file).contains("{lines.join(" ")} ")
 }
 
-test "the subtraction and its corrections have the model's numbers" (grade: Grade, seed: u64) {
+// What the key should say of each place where the model's tunnels cross, from the top layer down.
+fn crossing_lines(model: Model) -> List<Text> {
+  var lines = List<Text>()
+  for place in model.drilled_by.keys().sorted() {
+    (layer, row, column) = place
+    by = letters_at(model, place).char_list()
+    if by.size == 1 { continue }
+    correction = if by.size == 2 {
+      "twice, by {by[0]} and {by[1]}. Add back 1."
+    } else {
+      "3 times, by {by[0]}, {by[1]} and {by[2]}. Add back 2."
+    }
+
+    lines.push("Layer {layer + 1}, row {row + 1}, column {column + 1}: {correction}")
+  }
+
+  lines
+}
+
+test "the subtraction has the model's numbers, and its crossings and no others" (
+  grade: Grade,
+  seed: u64,
+) {
   puzzle = Puzzle(grade, seed)
   model = Model.of(puzzle.block)
   (side, tunnels) = (model.side, puzzle.block.tunnels.size)
   whole = model.cubes.size + model.drilled_by.size
   simple = whole - model.drilled_by.values().sum(through => through.size)
-  words = beside_the_picture(draw(puzzle)).join(" ")
+  file = draw(puzzle)
+  lines = beside_the_picture(file)
+  words = lines.join(" ")
   expect words.contains(
     "The block had {side} × {side} × {side} = {whole} cubes, and each of the {tunnels} tunnels is "
       + "{side} cubes long. Simple subtraction gives {whole} − {tunnels} × {side} = {simple}."
   )
 
-  var ending = ""
-  for place in model.drilled_by.keys().sorted() {
-    (layer, row, column) = place
-    by = letters_at(model, place).char_list()
-    if by.size == 1 { continue }
-    ending += " Layer {layer + 1}, row {row + 1}, column {column + 1}: "
-    ending += if by.size == 2 {
-      "twice, by {by[0]} and {by[1]}. Add back 1."
-    } else {
-      "3 times, by {by[0]}, {by[1]} and {by[2]}. Add back 2."
-    }
-  }
+  // Each crossing has a line of its own, and no other line on the page adds anything back.
+  crossings = crossing_lines(model)
+  expect reading.texts(file).map(text => text.words).filter(line => line.contains("Add back"))
+    == crossings
 
   remain = model.cubes.size
-  expect words.ends_with(
-    if ending == "" {
-      "share no cube. So {remain} cubes remain."
-    } else {
-      "too often:{ending} So {simple} + {remain - simple} = {remain} cubes remain."
-    }
-  )
+  (heading, ending) = if crossings.is_empty() {
+    ("Why simple subtraction works here", "share no cube. So {remain} cubes remain.")
+  } else {
+    (
+      "Where simple subtraction counts a cube twice",
+      "too often: {crossings.join(" ")} So {simple} + {remain - simple} = {remain} cubes remain.",
+    )
+  }
+
+  expect lines[5] == heading
+  expect words.ends_with(ending) and reading.prose(file).contains(ending)
 }
 
 test "the key's picture shows the block, and letters each opening" (grade: Grade, seed: u64) {
   puzzle = Puzzle(grade, seed)
   seen = student.look_at(draw(puzzle))
   expect seen.side == puzzle.block.side and seen.openings.size == puzzle.block.tunnels.size
-  for index, tunnel in puzzle.block.tunnels {
-    expect seen.openings.get(tunnel) == "{Char(u8(65 + index))}"
-  }
+  for index, tunnel in puzzle.block.tunnels { expect seen.openings.get(tunnel) == letter(index) }
 }
 
 test "every square of every layer shows its paint or its tunnels" (grade: Grade, seed: u64) {
@@ -123,8 +141,7 @@ test "a square is red just if tunnels cross there, and dark if it's drilled" (
   }
 
   // The totals below the layers have a column of the same color for each number.
-  totals =
-    texts[texts.find_where(text => text.words.starts_with("Totals")) else panic("no totals")..]
+  totals = find_totals(texts)
   for place, faces in model.dip() {
     color = reading.rectangle_at(boxes, student.find_square(texts, place)).fill
     expect not reading.is_dark(color) and not reading.is_red(color)
@@ -134,23 +151,6 @@ test "a square is red just if tunnels cross there, and dark if it's drilled" (
 
   has_crossing = model.drilled_by.any((_, tunnels) => tunnels.size >= 2)
   expect reading.prose(file).contains("a red one is where tunnels cross") == has_crossing
-}
-
-test "the key lists the model's crossings and no others" (grade: Grade, seed: u64) {
-  puzzle = Puzzle(grade, seed)
-  model = Model.of(puzzle.block)
-  file = draw(puzzle)
-  lines = reading.texts(file).filter(text => text.words.contains("Add back"))
-  expect lines.size == model.drilled_by.count((_, tunnels) => tunnels.size >= 2)
-  for (layer, row, column), tunnels in model.drilled_by {
-    if tunnels.size < 2 { continue }
-    expect lines.any(line => {
-      line.words.starts_with("Layer {layer + 1}, row {row + 1}, column {column + 1}: ")
-        and line.words.ends_with("Add back {tunnels.size - 1}.")
-    })
-  }
-
-  expect reading.prose(file).contains(" {model.cubes.size} cubes remain.")
 }
 
 test "the table adds up the model's layers, and leaves no cube out" (grade: Grade, seed: u64) {
@@ -174,32 +174,7 @@ test "the table adds up the model's layers, and leaves no cube out" (grade: Grad
 
   // It reads the same on paper, and every row has an entry under each heading.
   texts = reading.texts(file)
-  entries =
-    texts[texts.find_where(text => text.words.starts_with("Totals")) else panic("no totals")..]
+  entries = find_totals(texts)
   expect lines_of(entries).join(" ") == "{expected} {paint.size}"
   expect Set.of(entries[1..].map(text => text.at.x)).size == columns.size + 2
-}
-
-fn baseline(texts: [Words], words: Str) -> Int {
-  (texts.first_where(text => text.words.contains(words)) else panic("no line has {words}")).at.y
-}
-
-fn expect_to_fit(puzzle: Puzzle) {
-  texts = reading.texts(draw(puzzle))
-  expect baseline(texts, " remain.") + 30 <= baseline(texts, "Layer by layer")
-  expect baseline(texts, "that letter") + 20 <= baseline(texts, "Layer 1 (top)")
-  expect texts.all(text => text.at.x <= column_right and text.at.y <= svg.page_height - margin)
-  expect texts.any(text => {
-    text.words.starts_with("Simple subtraction gives") and text.words.contains(" = ")
-  })
-}
-
-test "the parts of the key keep apart and on the page" (grade: Grade, seed: u64) {
-  expect_to_fit(Puzzle(grade, seed))
-}
-
-test "the fullest key fits" {
-  puzzle = Puzzle(:hard, 4)
-  expect puzzle.block.side == 7 and counting.crossings(puzzle.block).size == 6
-  expect_to_fit(puzzle)
 }

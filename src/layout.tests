@@ -1,6 +1,7 @@
 // What has to hold of any page, for someone to be able to open it, print it and read it.
 import crc
 import ./booklet
+import ./counting
 import ./examples { round_of }
 import ./key
 import ./marking
@@ -78,18 +79,34 @@ fn expect_readable(file: Str) {
   }
 }
 
+// There's a gap between the parts of the key, and its equation isn't split between two lines.
+fn expect_well_spaced(key_file: Str) {
+  texts = reading.texts(key_file)
+  expect reading.baseline(texts, " remain.") + 30 <= reading.baseline(texts, "Layer by layer")
+  expect reading.baseline(texts, "that letter") + 20 <= reading.baseline(texts, "Layer 1 (top)")
+  expect texts.any(text => {
+    text.words.starts_with("Simple subtraction gives") and text.words.contains(" = ")
+  })
+}
+
 fn expect_both_readable(puzzle: Puzzle) {
   expect_readable(sheet.draw(puzzle))
-  expect_readable(key.draw(puzzle))
+  key_file = key.draw(puzzle)
+  expect_readable(key_file)
+  expect_well_spaced(key_file)
 }
 
 test "both pages can be opened, printed and read" (grade: Grade, seed: u64) {
   expect_both_readable(Puzzle(grade, seed))
 }
 
-test "so can the fullest key, and the longest caption" {
-  expect_both_readable(each(Puzzle(:hard, 4), Puzzle(:medium, u64.max_value())))
+test "so can the fullest key" {
+  puzzle = Puzzle(:hard, 4)
+  expect puzzle.block.side == 7 and counting.crossings(puzzle.block).size == 6
+  expect_both_readable(puzzle)
 }
+
+test "so can the longest caption" { expect_both_readable(Puzzle(:medium, u64.max_value())) }
 
 // About one hard block in 30,000 has a cube with five painted faces, which adds a column.
 test "so can the widest table of totals" {
@@ -104,14 +121,6 @@ test "both pages name their grade and seed" (grade: Grade, seed: u64) {
   for file in [sheet.draw(puzzle), key.draw(puzzle)] {
     expect reading.texts(file).any(text => text.words == "grade {grade.name}, seed {seed}")
   }
-}
-
-// Chromium draws this heading 26.1 times as wide as its size in DejaVu Sans Bold.
-test "the key's longest heading stays on the paper where there's no Arial" {
-  texts = reading.texts(key.draw(Puzzle(:medium, 0)))
-  heading = texts.first_where(text => text.words == "Where simple subtraction counts a cube twice")
-    else panic("no heading")
-  expect heading.at.x + heading.size * 261 / 10 <= printable.x + printable.width
 }
 
 // A checksum of the first ten seeds' files, as they were before there were rounds.

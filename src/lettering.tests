@@ -57,3 +57,6 @@ pub fn width(words: Str, size: Int, is_bold: Bool) -> Int {
 
   hundredths * size / 100
 }
+
+// Chromium draws the key's longest heading 26.1 times as wide as its size in DejaVu Sans Bold.
+expect width("Where simple subtraction counts a cube twice", 10, is_bold: true) >= 261

@@ -65,12 +65,10 @@ test "a student who has only the saved sheet reaches the saved key's answers" wi
     sheet_file = read_file("block-{grade}-{seed}-sheet.svg") else panic("no sheet")
     key_file = read_file("block-{grade}-{seed}-key.svg") else panic("no key")
 
-    paint = Model.of(student.look_at(sheet_file).block()).dip()
+    answers = Model.of(student.look_at(sheet_file).block()).answers()
     words = reading.prose(key_file)
-    expect words.contains("remain? {paint.size} ")
-    for faces, asked in Map.of_pairs([(1, "face"), (2, "faces"), (3, "faces")]) {
-      expect words.contains("{faces} painted {asked}? {paint.count((_, n) => n == faces)} ")
-    }
+    questions = ["remain?", "1 painted face?", "2 painted faces?", "3 painted faces?"]
+    for index, question in questions { expect words.contains("{question} {answers[index]} ") }
   })
 }
 

@@ -79,6 +79,11 @@ pub fn Words.area(self) -> Area {
   Area { x: @at.x - before, y: @at.y - height, width, height }
 }
 
+// The baseline of the first line that has these words in it.
+pub fn baseline(texts: [Words], words: Str) -> Int {
+  (texts.first_where(text => text.words.contains(words)) else panic("no line has {words}")).at.y
+}
+
 // All of the file's words, as one line.
 pub fn prose(file: Str) -> Text { texts(file).map(text => text.words).join(" ") }
 
