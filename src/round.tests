@@ -161,9 +161,19 @@ test "a swap can't repeat an earlier or a later problem" {
 
 test "a puzzle that was passed over can only replace the problem that has its answers" {
   expect round_of("easy:6,medium:3", 610, "8:610001") fails :same_answers(7)
-  expect round_of("easy:6,medium:3", 610, "7:610001")
-    .answer_lines()
-    .contains("\n7. medium, seed 610001: 106 25 58 21\n")
+  expect round_of("easy:6,medium:3", 610, "7:610001").answer_lines() == """
+    round easy:6,medium:3, seed 610, swap 7:610001
+    1. easy, seed 610000: 105 25 48 29
+    2. easy, seed 610001: 105 17 59 27
+    3. easy, seed 610002: 105 22 53 28
+    4. easy, seed 610003: 105 21 59 25
+    5. easy, seed 610004: 105 21 57 25
+    6. easy, seed 610005: 105 18 62 24
+    7. medium, seed 610001: 106 25 58 21
+    8. medium, seed 610002: 194 74 78 20
+    9. medium, seed 610003: 106 26 50 28
+
+    """
 }
 
 test "with every set of easy answers in the round, a swap has to keep its problem's" {
