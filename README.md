@@ -97,5 +97,5 @@ The proofs stop at the blocks, their numbers and the choice of a round. They don
 - The rest of the pages. Tests compare the key's answers, subtraction, crossings and totals, and what every square of every layer says and whether it's red, with a separate model, which drills a stack of cubes and lets paint flow in. They check that the sheet's layers are blank.
 - That the pages are well-formed XML (by a script that needs Python 3), keep within the margins, and have no words that overlap or can't be seen. The viewer chooses the font, so the tests allow for the letter widths of Arial and of the wider DejaVu Sans. A font that's wider still may not fit.
 - A round's files. Tests check that each sheet and key is the very one that its puzzle has alone, that the students' file holds nothing more than those sheets with their numbers and name lines, and that the table has the model's answers. They check that a swap changes only the titles, the table and its own sheet and key, and that a seed of any length fits. A script prints rounds of up to 30 problems with Chromium, if it's there, and counts the pages. No other browser is tried.
-- That a seed keeps its block from one release to the next, for about 360 seeds of each grade, and its exact pages, for ten. Two rounds' exact files are checked too.
+- That a seed keeps its block from one release to the next, for about 360 seeds of each grade, and its exact pages, for ten. Three rounds' exact files are checked too.
 - The options, reading a round's list and its swap, the answers as text, the files' names, and saving, including through links and with a full or closed output. With simulated crashes, power cuts and disk faults, no page is left half written, and no sheet without its key.

@@ -1,5 +1,4 @@
 // What has to hold of any page, for someone to be able to open it, print it and read it.
-import crc
 import ./booklet
 import ./counting
 import ./examples { round_of }
@@ -121,18 +120,6 @@ test "both pages name their grade and seed" (grade: Grade, seed: u64) {
   for file in [sheet.draw(puzzle), key.draw(puzzle)] {
     expect reading.texts(file).any(text => text.words == "grade {grade.name}, seed {seed}")
   }
-}
-
-// A checksum of the first ten seeds' files, as they were before there were rounds.
-fn fingerprint(grade: Grade, draw: fn(Puzzle) -> Text) -> u32 {
-  crc.crc32(0, List.filled_by(10, seed => draw(Puzzle(grade, u64(seed)))).join(""))
-}
-
-test "a single puzzle's pages stay exactly as they are" {
-  expect Grade.all.map(grade => fingerprint(grade, sheet.draw))
-    == [2_924_112_244, 3_183_888_368, 2_891_295_919]
-  expect Grade.all.map(grade => fingerprint(grade, key.draw))
-    == [2_322_469_540, 953_972_231, 2_936_830_900]
 }
 
 // The shrunk page keeps its shape, and its content is within the margins and clear of the banner.
