@@ -1,8 +1,9 @@
 // The first page of the coach's file: a table of a round's answers, to mark from.
 import markup
-import ./puzzle { Puzzle, asked_faces }
+import ./puzzle { asked_faces }
 import ./round { Round }
-import ./svg { Area, Font, Page, margin }
+import ./sheet
+import ./svg { Area, Font, Page, content_width, margin }
 
 // Thirty rows fit above the bottom margin.
 const top = 100
@@ -16,26 +17,34 @@ const heading_font = Font { ..svg.small, weight: :bold }
 const problem_font = Font { size: 14 }
 const answer_font = Font { size: 15, weight: :bold }
 
-data Column { heading: List<Text>, width: Int, font: Font }
+// A column has an entry for each problem.
+data Column { heading: List<Text>, width: Int, font: Font, entries: List<Text> }
 
-// The widths of the columns, and the sizes of the type that a seed is shown in.
-data Layout { problem: Int, grade: Int, seed: Int, answer: Int, seed_size: Int, caption_size: Int }
+// What depends on the length of the seeds. The columns have to fill the width of the page.
+data Layout {
+  problem_width: Int,
+  grade_width: Int,
+  seed_width: Int,
+  answer_width: Int,  // of each of the four answers
+  seed_font: Font,
+  caption_size: Int,
+} where problem_width + grade_width + seed_width + 4 * answer_width == content_width
 
 const usual = Layout {
-  problem: 76,
-  grade: 84,
-  seed: 104,
-  answer: 114,
-  seed_size: 14,
-  caption_size: 12,
+  problem_width: 76,
+  grade_width: 84,
+  seed_width: 104,
+  answer_width: 114,
+  seed_font: problem_font,
+  caption_size: svg.small.size,
 }
 
 const for_long_seed = Layout {
-  problem: 64,
-  grade: 64,
-  seed: 160,
-  answer: 108,
-  seed_size: 12,
+  problem_width: 64,
+  grade_width: 64,
+  seed_width: 160,
+  answer_width: 108,
+  seed_font: Font { size: 12 },
   caption_size: 10,
 }
 
@@ -44,18 +53,43 @@ fn layout_for(round: Round) -> Layout {
   if round.problems.any(problem => "{problem.seed}".size > 10) { for_long_seed } else { usual }
 }
 
-fn columns(layout: Layout) -> List<Column> {
+// In the order of the sheet's questions.
+fn answer_headings() -> List<List<Text>> {
+  var headings: List<List<Text>> = [["1. Small cubes", "that remain"]]
+  for index, faces in asked_faces {
+    headings.push(["{index + 2}. Cubes", "with exactly", sheet.faces_in_words(faces)])
+  }
+
+  headings
+}
+
+fn columns(round: Round, layout: Layout) -> List<Column> {
+  problems = round.problems
   var all: List<Column> = [
-    Column { heading: ["Problem"], width: layout.problem, font: problem_font },
-    Column { heading: ["Grade"], width: layout.grade, font: problem_font },
-    Column { heading: ["Seed"], width: layout.seed, font: Font { size: layout.seed_size } },
-    Column { heading: ["1. Small cubes", "that remain"], width: layout.answer, font: answer_font },
+    Column {
+      heading: ["Problem"],
+      width: layout.problem_width,
+      font: problem_font,
+      entries: List.filled_by(problems.size, index => "{index + 1}"),
+    },
+    Column {
+      heading: ["Grade"],
+      width: layout.grade_width,
+      font: problem_font,
+      entries: problems.map(problem => "{problem.grade.name}"),
+    },
+    Column {
+      heading: ["Seed"],
+      width: layout.seed_width,
+      font: layout.seed_font,
+      entries: problems.map(problem => "{problem.seed}"),
+    },
   ]
 
-  for index, faces in asked_faces {
-    painted = faces.with_noun("painted face", "painted faces")
-    heading: List<Text> = ["{index + 2}. Cubes", "with exactly", painted]
-    all.push(Column { heading, width: layout.answer, font: answer_font })
+  answers = problems.map(problem => problem.answers())
+  for question, heading in answer_headings() {
+    entries = answers.map(four => "{four[question]}")
+    all.push(Column { heading, width: layout.answer_width, font: answer_font, entries })
   }
 
   all
@@ -71,11 +105,6 @@ fn heading_tile(area: Area, lines: [Text]) -> Html {
   Html.join(parts)
 }
 
-fn entries(number: Int, problem: Puzzle) -> List<Text> {
-  names: List<Text> = ["{number}", problem.grade.name, "{problem.seed}"]
-  names + problem.answers().map(answer => "{answer}")
-}
-
 // Where a column crosses the band that starts at `y`.
 fn place(all: [Column], across: Int, y: Int, height: Int) -> Area {
   x = margin + all[..across].sum(column => column.width)
@@ -84,17 +113,18 @@ fn place(all: [Column], across: Int, y: Int, height: Int) -> Area {
 
 pub fn page(round: Round) -> Page {
   layout = layout_for(round)
-  all = columns(layout)
+  all = columns(round, layout)
   var content = List<Html>()
   for across, column in all {
     content.push(heading_tile(place(all, across, top, heading_height), column.heading))
   }
 
-  for down, problem in round.problems {
+  for down in 0..round.problems.size {
     y = top + heading_height + down * row_height
     color = if down % 2 == 0 { "white" } else { stripe_color }
-    for across, entry in entries(down + 1, problem) {
-      content.push(svg.tile(place(all, across, y, row_height), color, all[across].font, entry))
+    for across, column in all {
+      area = place(all, across, y, row_height)
+      content.push(svg.tile(area, color, column.font, column.entries[down]))
     }
   }
 

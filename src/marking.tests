@@ -1,5 +1,6 @@
 import ./examples { Wish, round_of }
 import ./model { Model }
+import ./puzzle { Puzzle }
 import ./reading
 import ./round { Seed }
 

@@ -7,12 +7,13 @@ import ./svg { Area, Font, Page, Point, content_width, margin }
 
 const story_font = Font { size: 14 }
 
+// As in "2 painted faces".
+pub fn faces_in_words(faces: Int) -> Text { faces.with_noun("painted face", "painted faces") }
+
 // The key uses the same words, in the same order.
 pub fn questions() -> List<Text> {
   var asked: List<Text> = ["How many small cubes remain?"]
-  for faces in asked_faces {
-    asked.push("How many have exactly {faces.with_noun("painted face", "painted faces")}?")
-  }
+  for faces in asked_faces { asked.push("How many have exactly {faces_in_words(faces)}?") }
 
   asked
 }
