@@ -20,7 +20,7 @@ test "the students' file has each problem's own sheet and banner, and nothing el
   expect pages.size == wish.easy + wish.medium + wish.hard
   for index, problem in round.problems {
     page = reading.split_off_banner(pages[index])
-    expect page.alone == sheet.draw(Puzzle(problem.grade, problem.seed))
+    expect page.alone == sheet.svg_file(Puzzle(problem.grade, problem.seed))
     expect reading.prose(page.banner) == "Problem {index + 1} of {pages.size} Name"
     expect reading.lines(page.banner).size == 1 and page.banner.lines().size == 3
   }
@@ -47,10 +47,10 @@ test "the coach's file has the table, and then each problem's own key" (wish: Wi
   )
 
   count = wish.easy + wish.medium + wish.hard
-  expect pages.size == 1 + count and pages[0] == marking.page(round).file()
+  expect pages.size == 1 + count and pages[0] == marking.page(round).svg_file()
   for index, problem in round.problems {
     page = reading.split_off_banner(pages[1 + index])
-    expect page.alone == key.draw(Puzzle(problem.grade, problem.seed))
+    expect page.alone == key.svg_file(Puzzle(problem.grade, problem.seed))
     expect reading.prose(page.banner) == "Problem {index + 1} of {count}"
   }
 }
@@ -65,12 +65,12 @@ test "a swap changes the files' titles, the table and its own problem's pages, a
   (key_head, new_keys) = reading.split_into_pages(keys(round))
   expect sheet_head == expected_head("The Drilled and Painted Block ({caption})")
   expect key_head == expected_head("Key to the Drilled and Painted Block ({caption})")
-  expect new_keys[0] == marking.page(round).file()
+  expect new_keys[0] == marking.page(round).svg_file()
 
   (_, old_sheets) = reading.split_into_pages(sheets(round_of(list, 7)))
   (_, old_keys) = reading.split_into_pages(keys(round_of(list, 7)))
-  expect_one_replaced(old_sheets, new_sheets, number, sheet.draw(Puzzle(grade, 4)))
-  expect_one_replaced(old_keys[1..], new_keys[1..], number, key.draw(Puzzle(grade, 4)))
+  expect_one_replaced(old_sheets, new_sheets, number, sheet.svg_file(Puzzle(grade, 4)))
+  expect_one_replaced(old_keys[1..], new_keys[1..], number, key.svg_file(Puzzle(grade, 4)))
 }
 
 // The page with this number shows `alone` below the banner that it had, and the rest are the same.

@@ -4,14 +4,15 @@ import ./block { Block, Cell }
 import ./counting
 import ./explanation { Explanation }
 import ./layers
+import ./paper { Page, margin }
 import ./picture
 import ./puzzle { Puzzle }
 import ./sheet
-import ./svg { Area, Font, Page, Point, margin }
+import ./svg { Area, Font }
 
 // The text to the right of the picture.
 const column_left = 386
-const column_right = svg.page_width - margin
+const column_right = paper.width - margin
 
 const tunnel_color = "#3a2a17"
 const crossing_color = "#b81a26"
@@ -84,7 +85,7 @@ fn layer_guide(block: Block) -> Html {
   var y = 522
   Html.join([
     svg.text(margin, 500, svg.heading, "Layer by layer"),
-    svg.paragraph(margin, edit y, svg.content_width, svg.small, note),
+    svg.paragraph(margin, edit y, paper.content_width, svg.small, note),
   ])
 }
 
@@ -144,4 +145,4 @@ pub fn page(puzzle: Puzzle) -> Page {
   Page { title: "Key to the Drilled and Painted Block", caption: puzzle.caption(), content }
 }
 
-pub fn draw(puzzle: Puzzle) -> Text { page(puzzle).file() }
+pub fn svg_file(puzzle: Puzzle) -> Text { page(puzzle).svg_file() }

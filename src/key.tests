@@ -52,7 +52,7 @@ test "each answer is the model's, and is on its question's line" (grade: Grade, 
   ]
 
   // They read the same on paper as in the order of the file.
-  file = draw(puzzle)
+  file = svg_file(puzzle)
   expect beside_the_picture(file)[1..5] == lines
   expect reading.prose(file).contains("{lines.join(" ")} ")
 }
@@ -85,7 +85,7 @@ test "the subtraction has the model's numbers, and its crossings and no others" 
   (side, tunnels) = (model.side, puzzle.block.tunnels.size)
   whole = model.cubes.size + model.drilled_by.size
   simple = whole - model.drilled_by.values().sum(through => through.size)
-  file = draw(puzzle)
+  file = svg_file(puzzle)
   lines = beside_the_picture(file)
   words = lines.join(" ")
   expect words.contains(
@@ -114,7 +114,7 @@ test "the subtraction has the model's numbers, and its crossings and no others" 
 
 test "the key's picture shows the block, and letters each opening" (grade: Grade, seed: u64) {
   puzzle = Puzzle(grade, seed)
-  seen = student.look_at(draw(puzzle))
+  seen = student.look_at(svg_file(puzzle))
   expect seen.side == puzzle.block.side and seen.openings.size == puzzle.block.tunnels.size
   for index, tunnel in puzzle.block.tunnels { expect seen.openings.get(tunnel) == letter(index) }
 }
@@ -122,7 +122,7 @@ test "the key's picture shows the block, and letters each opening" (grade: Grade
 test "every square of every layer shows its paint or its tunnels" (grade: Grade, seed: u64) {
   puzzle = Puzzle(grade, seed)
   model = Model.of(puzzle.block)
-  texts = reading.texts(draw(puzzle))
+  texts = reading.texts(svg_file(puzzle))
   for place, faces in model.dip() { expect read_square(texts, place) == "{faces}" }
   for place, _ in model.drilled_by { expect read_square(texts, place) == letters_at(model, place) }
 }
@@ -133,7 +133,7 @@ test "a square is red just if tunnels cross there, and dark if it's drilled" (
 ) {
   puzzle = Puzzle(grade, seed)
   model = Model.of(puzzle.block)
-  file = draw(puzzle)
+  file = svg_file(puzzle)
   (texts, boxes) = (reading.texts(file), reading.rectangles(file))
   for place, tunnels in model.drilled_by {
     color = reading.rectangle_at(boxes, student.find_square(texts, place)).fill
@@ -169,7 +169,7 @@ test "the table adds up the model's layers, and leaves no cube out" (grade: Grad
 
   expected += " all"
   for faces in columns { expected += " {paint.count((_, n) => n == faces)}" }
-  file = draw(puzzle)
+  file = svg_file(puzzle)
   expect reading.prose(file).ends_with("{expected} {paint.size}")
 
   // It reads the same on paper, and every row has an entry under each heading.

@@ -1,7 +1,8 @@
 // Lays out a block's layers as separate grids, each seen from above with row 1 at the bottom.
 import markup
 import ./block { Cell, Side }
-import ./svg { Area, Font, Point, content_width, margin }
+import ./paper { content_width, margin }
+import ./svg { Area, Font, Point }
 
 // The grids fill two bands across the lower half of a page, and leave at least one place spare.
 const top = 572

@@ -89,8 +89,8 @@ fn expect_well_spaced(key_file: Str) {
 }
 
 fn expect_both_readable(puzzle: Puzzle) {
-  expect_readable(sheet.draw(puzzle))
-  key_file = key.draw(puzzle)
+  expect_readable(sheet.svg_file(puzzle))
+  key_file = key.svg_file(puzzle)
   expect_readable(key_file)
   expect_well_spaced(key_file)
 }
@@ -111,13 +111,13 @@ test "so can the longest caption" { expect_both_readable(Puzzle(:medium, u64.max
 test "so can the widest table of totals" {
   puzzle = Puzzle(:hard, 46_606)
   expect puzzle.block.side == 7
-  expect reading.prose(key.draw(puzzle)).contains("Totals by painted faces  0 1 2 3 4 5 all")
+  expect reading.prose(key.svg_file(puzzle)).contains("Totals by painted faces  0 1 2 3 4 5 all")
   expect_both_readable(puzzle)
 }
 
 test "both pages name their grade and seed" (grade: Grade, seed: u64) {
   puzzle = Puzzle(grade, seed)
-  for file in [sheet.draw(puzzle), key.draw(puzzle)] {
+  for file in [sheet.svg_file(puzzle), key.svg_file(puzzle)] {
     expect reading.texts(file).any(text => text.words == "grade {grade.name}, seed {seed}")
   }
 }
@@ -166,7 +166,7 @@ test "so can its table, and every key" {
 
 test "the table and its caption have room for a swap's seed, however many digits it has" {
   seed = u64(10).pow(each(0..20))
-  expect_table_readable(marking.page(fullest_round("30:{seed}")).file())
+  expect_table_readable(marking.page(fullest_round("30:{seed}")).svg_file())
 }
 
 test "a problem that's swapped in has room for the longest caption, on its sheet and its key" {

@@ -80,8 +80,8 @@ fn make(options: Options) -> Work {
 fn Work.text(self, output: Output) -> Text {
   match self {
     :single(puzzle) => match output {
-      :sheet => sheet.draw(puzzle)
-      :key => key.draw(puzzle)
+      :sheet => sheet.svg_file(puzzle)
+      :key => key.svg_file(puzzle)
       :answers => puzzle.answer_line()
     }
     :round(practice) => match output {

@@ -16,8 +16,8 @@ fn with_tool(scene: fn()) {
 test "it prints the sheet or the key for a grade and a seed, and saves nothing" with scenarios {
   with_tool(() => {
     expect run_command("--grade hard --seed 7 --print sheet")
-      == CommandResult { stdout: sheet.draw(Puzzle(:hard, 7)) }
-    expect run_command("-s 7 -p key") == CommandResult { stdout: key.draw(Puzzle(:medium, 7)) }
+      == CommandResult { stdout: sheet.svg_file(Puzzle(:hard, 7)) }
+    expect run_command("-s 7 -p key") == CommandResult { stdout: key.svg_file(Puzzle(:medium, 7)) }
     expect read_file("block-medium-7-key.svg") is none
   })
 }
@@ -92,8 +92,8 @@ test "it saves both pages in a folder, which it makes" with scenarios {
   with_tool(() => {
     expect run_command("-g easy -s 3 --out club/week1")
       == CommandResult { stdout: "saved block-easy-3-key.svg\nsaved block-easy-3-sheet.svg\n" }
-    expect read_file("club/week1/block-easy-3-sheet.svg") == sheet.draw(Puzzle(:easy, 3))
-    expect read_file("club/week1/block-easy-3-key.svg") == key.draw(Puzzle(:easy, 3))
+    expect read_file("club/week1/block-easy-3-sheet.svg") == sheet.svg_file(Puzzle(:easy, 3))
+    expect read_file("club/week1/block-easy-3-key.svg") == key.svg_file(Puzzle(:easy, 3))
   })
 }
 
@@ -146,8 +146,8 @@ test "saving replaces its own two files, and leaves another puzzle's alone" with
     }
 
     expect run_command("-g easy -s 3").exit_code == 0
-    expect read_file("block-easy-3-key.svg") == key.draw(Puzzle(:easy, 3))
-    expect read_file("block-easy-3-sheet.svg") == sheet.draw(Puzzle(:easy, 3))
+    expect read_file("block-easy-3-key.svg") == key.svg_file(Puzzle(:easy, 3))
+    expect read_file("block-easy-3-sheet.svg") == sheet.svg_file(Puzzle(:easy, 3))
     expect read_file("block-easy-4-key.svg") == "old" and read_file("block-hard-3-key.svg") == "old"
   })
 }
@@ -164,8 +164,8 @@ test "with no options, it picks one seed for both pages, and saves them here" wi
     output = run_command("").stdout
     digits = output.split('-').get(2) else panic("no file was named")
     seed = digits.to_u64() else panic("{digits} isn't a seed")
-    expect read_file("block-medium-{seed}-sheet.svg") == sheet.draw(Puzzle(:medium, seed))
-    expect read_file("block-medium-{seed}-key.svg") == key.draw(Puzzle(:medium, seed))
+    expect read_file("block-medium-{seed}-sheet.svg") == sheet.svg_file(Puzzle(:medium, seed))
+    expect read_file("block-medium-{seed}-key.svg") == key.svg_file(Puzzle(:medium, seed))
   })
 }
 
@@ -207,9 +207,9 @@ fn each_pair() -> Pair {
     Pair {
       options: "-g easy -s 3",
       key_name: "block-easy-3-key.svg",
-      key: key.draw(puzzle),
+      key: key.svg_file(puzzle),
       sheet_name: "block-easy-3-sheet.svg",
-      sheet: sheet.draw(puzzle),
+      sheet: sheet.svg_file(puzzle),
     },
     Pair {
       options: "-r easy:1 -s 3",
@@ -266,8 +266,8 @@ test "if nobody is reading the output, both pages are saved and that's reported"
     process = start_command("-g easy -s 3", has_piped_output: true)
     process.close_output()
     expect process.wait_for_exit(10s) == 1 and process.stderr().contains("standard output")
-    expect read_file("block-easy-3-key.svg") == key.draw(Puzzle(:easy, 3))
-    expect read_file("block-easy-3-sheet.svg") == sheet.draw(Puzzle(:easy, 3))
+    expect read_file("block-easy-3-key.svg") == key.svg_file(Puzzle(:easy, 3))
+    expect read_file("block-easy-3-sheet.svg") == sheet.svg_file(Puzzle(:easy, 3))
   })
 }
 

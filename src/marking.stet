@@ -1,9 +1,10 @@
 // The first page of the coach's file: a table of a round's answers, to mark from.
 import markup
+import ./paper { Page, content_width, margin }
 import ./puzzle { asked_faces }
 import ./round { Round }
 import ./sheet
-import ./svg { Area, Font, Page, content_width, margin }
+import ./svg { Area, Font }
 
 // Thirty rows fit above the bottom margin.
 const top = 100

@@ -6,7 +6,7 @@ import ./round { Seed }
 
 // The words in each box, across and then down, by where they are on the page.
 fn read_table(round: Round) -> List<List<Text>> {
-  file = page(round).file()
+  file = page(round).svg_file()
   texts = reading.texts(file).sorted_by(text => text.at.y)
   boxes = reading.rectangles(file).map(box => box.area).sorted_by(area => (area.y, area.x))
   boxes.chunks_by(area => area.y).map(row => row.map(area => {
@@ -16,7 +16,7 @@ fn read_table(round: Round) -> List<List<Text>> {
 
 test "the page gives the round's list and seed, and says what each answer counts" {
   round = round_of("hard:1,easy:1", 7)
-  expect reading.prose(page(round).file()).contains("round easy:1,hard:1, seed 7")
+  expect reading.prose(page(round).svg_file()).contains("round easy:1,hard:1, seed 7")
   expect read_table(round).map(row => row.join(" | ")) == [
     "Problem | Grade | Seed | 1. Small cubes that remain | 2. Cubes with exactly 1 painted face | "
       + "3. Cubes with exactly 2 painted faces | 4. Cubes with exactly 3 painted faces",
@@ -42,7 +42,7 @@ test "each row has the model's answers for the grade and seed that it names" (
 test "a swap shows in the caption and in its problem's row, with the whole of its seed" {
   (seed, answers) = each((u64(7001), "187 | 67 | 80 | 27"), (u64.max_value(), "108 | 30 | 43 | 24"))
   round = round_of("easy:1,medium:1,hard:1", 7, "2:{seed}")
-  expect reading.texts(page(round).file())
+  expect reading.texts(page(round).svg_file())
     .any(text => text.words == "round easy:1,medium:1,hard:1, seed 7, swap 2:{seed}")
   expect read_table(round)[0] == read_table(Round(round.lineup, 7))[0]
   expect read_table(round)[1..].map(row => row.join(" | ")) == [

@@ -55,9 +55,9 @@ fn first_ten_files(grade: Grade, file_of: fn(Puzzle) -> Text) -> Text {
 }
 
 test "a single puzzle's pages stay exactly as they are" {
-  expect Grade.all.map(grade => checksum(first_ten_files(grade, sheet.draw)))
+  expect Grade.all.map(grade => checksum(first_ten_files(grade, sheet.svg_file)))
     == [2_924_112_244, 3_183_888_368, 2_891_295_919]
-  expect Grade.all.map(grade => checksum(first_ten_files(grade, key.draw)))
+  expect Grade.all.map(grade => checksum(first_ten_files(grade, key.svg_file)))
     == [2_322_469_540, 953_972_231, 2_936_830_900]
 }
 

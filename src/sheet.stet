@@ -1,9 +1,10 @@
 // The page that a student gets.
 import markup
 import ./layers
+import ./paper { Page, content_width, margin }
 import ./picture
 import ./puzzle { Puzzle, asked_faces }
-import ./svg { Area, Font, Page, Point, content_width, margin }
+import ./svg { Area, Font, Point }
 
 const story_font = Font { size: 14 }
 
@@ -28,7 +29,7 @@ fn story(puzzle: Puzzle) -> Text {
 }
 
 fn answer_lines() -> Html {
-  (left, right) = (456, svg.page_width - margin)
+  (left, right) = (456, paper.width - margin)
   var parts = List<Html>()
   for index, question in questions() {
     y = 222 + index * 72
@@ -55,4 +56,4 @@ pub fn page(puzzle: Puzzle) -> Page {
   Page { title: "The Drilled and Painted Block", caption: puzzle.caption(), content }
 }
 
-pub fn draw(puzzle: Puzzle) -> Text { page(puzzle).file() }
+pub fn svg_file(puzzle: Puzzle) -> Text { page(puzzle).svg_file() }

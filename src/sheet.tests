@@ -5,7 +5,7 @@ import ./student
 test "the sheet states the puzzle and asks its four questions" {
   puzzle = Puzzle(each(Grade.all), 1)
   (side, tunnels) = (puzzle.block.side, puzzle.block.tunnels.size)
-  words = reading.prose(draw(puzzle))
+  words = reading.prose(svg_file(puzzle))
   expect words.contains("A {side} × {side} × {side} block")
   expect words.contains("{tunnels} tunnels are drilled")
   expect words.contains("every wall inside the tunnels")
@@ -17,14 +17,14 @@ test "the sheet states the puzzle and asks its four questions" {
 
 test "the sheet's picture shows every tunnel, and no others" (grade: Grade, seed: u64) {
   puzzle = Puzzle(grade, seed)
-  seen = student.look_at(draw(puzzle))
+  seen = student.look_at(svg_file(puzzle))
   expect seen.side == puzzle.block.side and seen.openings.size == puzzle.block.tunnels.size
   for tunnel in puzzle.block.tunnels { expect seen.openings.get(tunnel) == "" }
 }
 
 test "the sheet has a blank square for every cell, drilled or not" (grade: Grade, seed: u64) {
   puzzle = Puzzle(grade, seed)
-  (_, page) = reading.split_off_picture(draw(puzzle))
+  (_, page) = reading.split_off_picture(svg_file(puzzle))
   (texts, boxes) = (reading.texts(page), reading.rectangles(page))
   expect boxes.size == puzzle.block.side.pow(3)
   for cell in puzzle.block.cells() {

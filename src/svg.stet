@@ -1,12 +1,6 @@
-// The shapes and the type that the sheet and the key are drawn with.
+// The shapes and the type that every page is drawn with.
 import markup
 import unicode/wrapping
-
-// A page is US Letter, at 96 units to the inch.
-pub const page_width = 816
-pub const page_height = 1056
-pub const margin = 48
-pub const content_width = page_width - 2 * margin
 
 pub const ink = "#22262e"
 pub const faint_ink = "#5f6672"
@@ -70,46 +64,4 @@ pub fn tile(area: Area, fill: Str, font: Font, words: Str) -> Html {
 // Scales the part of a drawing that's in `view` to fit `area`.
 pub fn fitted(area: Area, view: Area, drawing: [Html]) -> Html {
   "<svg x='{area.x}' y='{area.y}' width='{area.width}' height='{area.height}' viewBox='{view.x} {view.y} {view.width} {view.height}'>\n{drawing}</svg>\n"
-}
-
-// A page has a title at its top left and a caption at its top right.
-pub data Page { title: Text, caption: Text, content: List<Html>, caption_size: Int = small.size }
-
-fn Page.drawing(self) -> Html {
-  right = page_width - margin
-  header = [
-    text(margin, 68, Font { size: 21, weight: :bold }, @title),
-    text(right, 68, Font { size: @caption_size, color: faint_ink, anchor: :end }, @caption),
-    line(Point { x: margin, y: 80 }, Point { x: right, y: 80 }, ink, 2),
-  ]
-
-  "{Html.join(header)}{@content}"
-}
-
-fn Page.on_paper(self, drawing: [Html]) -> Html {
-  """
-    <svg xmlns='http://www.w3.org/2000/svg' width='8.5in' height='11in' viewBox='0 0 {page_width} {page_height}' font-family='Helvetica, Arial, sans-serif'>
-    <title>{@title} ({@caption})</title>
-    <rect width='100%' height='100%' fill='white'/>
-    {drawing}</svg>
-
-    """
-}
-
-pub fn Page.draw(self) -> Html { @on_paper([@drawing()]) }
-
-// A whole SVG file.
-pub fn Page.file(self) -> Text { @draw().xml() }
-
-// A page fills its paper, so it has to shrink to make room for a banner. Its bottom margin stays
-// where it was.
-const shrunk = Area { x: 17, y: 42, width: page_width * 23 / 24, height: page_height * 23 / 24 }
-
-// The room above a shrunk page, as wide as its content.
-pub const banner = Area { x: 63, y: margin, width: content_width * 23 / 24, height: 28 }
-
-// The same page, below some shapes that are in `banner`.
-pub fn Page.draw_below(self, shapes: [Html]) -> Html {
-  whole = Area { x: 0, y: 0, width: page_width, height: page_height }
-  @on_paper([Html.join(shapes), fitted(shrunk, whole, [@drawing()])])
 }
