@@ -109,8 +109,9 @@ fn view(side: Int) -> Area {
   }
 }
 
-pub fn draw(block: Block, area: Area) -> Html {
-  svg.fitted(area, view(block.side), [cubes(block), Html.join(axes(block.side))])
+// `on_top` has any shapes to add, in the block's own plane.
+pub fn draw(block: Block, area: Area, on_top: [Html] = []) -> Html {
+  svg.fitted(area, view(block.side), [cubes(block), Html.join(axes(block.side)), Html.join(on_top)])
 }
 
 // The name of the tunnel at this position in a block's list.
@@ -118,11 +119,11 @@ pub fn letter(index: Int) -> Text { "ABCDEFGHIJKLMNOPQRSTUVWXYZ"[index..index + 
 
 // The same picture, with each tunnel's letter in its opening.
 pub fn draw_lettered(block: Block, area: Area) -> Html {
-  var parts: List<Html> = [cubes(block), Html.join(axes(block.side))]
+  var letters = List<Html>()
   for index, tunnel in block.tunnels {
     corners = square(tunnel.cell_at(0), tunnel.face)
-    parts.push(svg.label(midpoint(corners[0], corners[2]), letter_font, letter(index)))
+    letters.push(svg.label(midpoint(corners[0], corners[2]), letter_font, letter(index)))
   }
 
-  svg.fitted(area, view(block.side), parts)
+  draw(block, area, on_top: letters)
 }
