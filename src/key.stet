@@ -89,6 +89,13 @@ fn layer_guide(block: Block) -> Html {
   ])
 }
 
+const faces_of_a_cube = 6
+
+data Totals {
+  columns: List<Int>,      // each number of painted faces that some cube has
+  rows: List<List<Text>>,  // the headings first; a row has its name, those columns and their sum
+}
+
 // One row of the totals: how many of these cubes have each number of painted faces, and their sum.
 fn totals_row(block: Block, name: Str, cubes: [Cell], columns: [Int]) -> List<Text> {
   var row: List<Text> = [name]
@@ -97,33 +104,38 @@ fn totals_row(block: Block, name: Str, cubes: [Cell], columns: [Int]) -> List<Te
   row
 }
 
-// Adds up the layers, in a table with a row for each layer and a last row for the whole block.
-fn totals(block: Block, area: Area) -> Html {
+// Adds up the layers, with a row for each layer and a last row for the whole block.
+fn Totals.of(block: Block) -> Totals {
   cubes = block.cubes()
-  columns =
-    List.filled_by(7, faces => faces).filter(faces => counting.with_paint(block, cubes, faces) > 0)
+  var columns = List<Int>()
+  for faces in 0..=faces_of_a_cube {
+    if counting.with_paint(block, cubes, faces) > 0 { columns.push(faces) }
+  }
+
   var rows: List<List<Text>> = [[""] + columns.map(faces => "{faces}") + ["all"]]
   for layer in 0..block.side {
     rows.push(totals_row(block, "L{layer + 1}", cubes.filter(cube => cube.layer == layer), columns))
   }
 
   rows.push(totals_row(block, "all", cubes, columns))
+  Totals { columns, rows }
+}
 
-  (width, height) = (area.width / rows[0].size, 19)
-  var parts: List<Html> = [
-    svg.text(area.x, area.y + 15, Font { ..svg.body, weight: :bold }, "Totals by painted faces"),
-  ]
-  for down, row in rows {
-    is_bold = down == 0 or down == rows.size - 1
+// The table sits among the layers, so its title and its top line up with theirs.
+fn Totals.draw(self, area: Area) -> Html {
+  (top, width, height) = (area.y + layers.title_height, area.width / @rows[0].size, 19)
+  var parts: List<Html> = [layers.draw_title(area.x, area.y, "Totals by painted faces")]
+  for down, row in @rows {
+    is_bold = down == 0 or down == @rows.size - 1
     font = Font { size: 10, weight: if is_bold { :bold } else { :normal } }
     for across, entry in row {
-      color = if is_bold and columns.get(across - 1) is some(faces) {
+      color = if is_bold and @columns.get(across - 1) is some(faces) {
         paint_color(faces)
       } else {
         "white"
       }
 
-      box = Area { x: area.x + across * width, y: area.y + 22 + down * height, width, height }
+      box = Area { x: area.x + across * width, y: top + down * height, width, height }
       parts.push(svg.tile(box, color, font, entry))
     }
   }
@@ -139,7 +151,7 @@ pub fn page(puzzle: Puzzle) -> Page {
     explain(Explanation.of(block)),
     layer_guide(block),
     layers.draw(block.side, (cell, area) => layer_square(block, cell, area)),
-    totals(block, layers.spare_place(block.side)),
+    Totals.of(block).draw(layers.spare_place(block.side)),
   ]
 
   Page { title: "Key to the Drilled and Painted Block", caption: puzzle.caption(), content }

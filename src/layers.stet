@@ -9,7 +9,7 @@ const top = 572
 const band_height = 226
 
 // The room around a grid for its title and its numbers.
-const title_height = 22
+pub const title_height = 22
 const number_width = 14
 const gap = 12
 const max_grid_size = 170
@@ -49,10 +49,14 @@ fn title(side: Side, layer: Int) -> Text {
   "Layer {layer + 1}{note}"
 }
 
+// A title fits in the `title_height` below `y`.
+pub fn draw_title(x: Int, y: Int, words: Str) -> Html {
+  svg.text(x, y + 15, Font { ..svg.body, weight: :bold }, words)
+}
+
 fn labels(side: Side, layer: Int) -> Html {
   area = place(side, layer)
-  font = Font { size: 13, weight: :bold }
-  var parts: List<Html> = [svg.text(area.x + number_width, area.y + 15, font, title(side, layer))]
+  var parts: List<Html> = [draw_title(area.x + number_width, area.y, title(side, layer))]
   for n in 0..side {
     row = square(side, Cell { layer, row: n, column: 0 })
     column = square(side, Cell { layer, row: 0, column: n })
