@@ -184,7 +184,6 @@ spec fn Tunnel.length_up_to(self, side: Int, layer: Int, row: Int, column: Int) 
 // The cubes that remain.
 pub fn Block.cubes(self) -> List<Cell> {
   claim every cell: Cell { result.count(each => each == cell) == Int(@has_cube(cell)) }
-  claim every cell: Cell { result.has(cell) == @has_cube(cell) }
 
   @cells().filter(cell => @has_cube(cell))
 }

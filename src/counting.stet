@@ -67,6 +67,8 @@ pub fn tunnels_through(block: Block, cell: Cell) -> List<Int> {
 
 // Every crossing, from the top layer down.
 pub fn crossings(block: Block) -> List<Crossing> {
+  // This follows from the next claim, but without it `puzzle.suits` takes a long search to prove
+  // that tunnels intersect.
   claim every crossing in result {
     block.encloses(crossing.cell) and times_drilled(block, crossing.cell) >= 2
   }
