@@ -87,17 +87,17 @@ The problem keeps its number, and is replaced on its sheet, on its key and in th
 
 ## What is proved, and what is only tested
 
-The blocks, their answers and the choice of a round's problems are proved right. Reading your options, and drawing, wording and saving the results, are only tested.
+The proofs are about the blocks, their answers and the choice of a round's problems. Reading your options, and drawing, wording and saving the results, are only tested.
 
 ### Proved for every puzzle
 - Every tunnel goes straight and all the way through, and no other cube is missing.
 - Every tunnel has an opening of its own on the top, front or left face, with a whole ring of cubes around it. Each of those faces has at least one.
-- The block has the size and the number of tunnels that the table gives for its grade.
+- The block has the size and the number of tunnels that the table of grades gives.
 - The four answers are right, given that paint reaches every face that isn't against another cube, including the walls of the tunnels.
 - Every cube that tunnels share is listed once, with the right tunnels, and no other cube is listed. The corrected subtraction gives the number of cubes that remain.
 - A puzzle has the grade and seed that it was made from, and depends on nothing else.
 
-Three more rules are checked on every run: the block is in one piece, its crossings are as in the table, and no answer is 0. The program tries random blocks until one passes, and it's proved that no puzzle is made from a block that breaks one of them.
+Three more rules are checked on every run: the block is in one piece, its crossings are as in the table of grades, and no answer is 0. The program tries random blocks until one passes, and it's proved that no puzzle is made from a block that breaks one of them.
 
 ### Proved for every round
 - No two problems have the same four answers, even after a swap.
